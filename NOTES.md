@@ -1,0 +1,17 @@
+# Notes
+
+## Open questions
+SPEC.md leaves these open. Each has the answer that was chosen.
+- **Who is a counter's producer?** In a plan, every task whose script has a step that advances it, until that task exits. In a kernel that's driven by hand, the tasks that the caller names.
+- **What does a scripted task do when its wait fails?** It exits, so the failure travels down the pipeline. A task that's driven by hand just runs again, and its caller decides.
+- **Does a circular wait fail its tasks?** No. They stay waiting, and the circle is named.
+
+## Rules that always hold
+1. An advance wakes exactly the tasks whose conditions it completes, once each.
+2. Tickets are consecutive, and never repeated.
+3. A counter never falls, and once its last producer has exited, it never moves again.
+4. When a counter's last producer exits, waits beyond its final value fail, while waits that it had already satisfied still succeed.
+5. No task fails or is left waiting without an explanation, and tasks are only called a circular wait if they really do hold each other up.
+6. Waiters that an advance doesn't affect aren't searched.
+
+## Other rules
