@@ -1,0 +1,159 @@
+// A kernel whose only synchronization is eventcounts, which are counters that only rise, and
+// sequencers, which hand out consecutive tickets.
+//
+// It runs no code and blocks no thread. Its caller says what each task does, and is told which
+// tasks can run again.
+
+pub module
+
+// An id is only good for the kernel or the plan that gave it out. Each kind counts up from 0.
+pub type TaskId = index of Kernel.tasks
+pub type CounterId = index of Kernel.counters
+pub type SequencerId = index of Kernel.next_tickets
+
+pub type Count = Int where it >= 0
+
+pub type Status = running | exited
+
+// Why a call was refused. A refused call changes nothing.
+pub type Refusal =
+  | not_running(TaskId)
+  | not_a_producer(TaskId, CounterId)
+  | closed(CounterId)
+  | overflow(CounterId)
+
+Refusal is Shown {
+  fn text(self) -> Text {
+    match self {
+      :not_running(task) => "task {Int(task)} isn't running"
+      :not_a_producer(task, counter) => "task {Int(task)} doesn't produce counter {Int(counter)}"
+      :closed(counter) => "counter {Int(counter)} has reached its final value"
+      :overflow(counter) => "counter {Int(counter)} would pass the largest Int"
+    }
+  }
+}
+
+type Task {
+  status: Status = :running,
+  products: List<CounterId> = [],  // In rising order, for a binary search.
+}
+
+type Counter { value: Count = 0, live_producers: Size = 0 }
+
+pub type Kernel { tasks: List<Task>, counters: List<Counter>, next_tickets: List<Count> }
+  claim every pub method { counters_only_rose(old @counters, @counters) }
+  claim every pub method except [take_ticket] {
+    @next_tickets.size >= old @next_tickets.size
+      and every i, ticket in old @next_tickets { @next_tickets[i] == ticket }
+  }
+
+pub fn Kernel.new() -> Kernel { Kernel { tasks: [], counters: [], next_tickets: [] } }
+
+// Adds a task, which is running.
+pub fn Kernel.add_task(edit self) -> TaskId {
+  task = TaskId(@tasks.size)
+  @tasks.push(Task {})
+  task
+}
+
+pub fn Kernel.status(self, task: TaskId) -> Status { @tasks[task].status }
+
+// Adds a counter at 0, which only its producers may advance. If it has none, or they've all
+// exited, it's closed from the start.
+pub fn Kernel.add_counter(edit self, producers: [TaskId]) -> CounterId {
+  counter = CounterId(@counters.size)
+  @counters.push(Counter {})
+  for task in producers { @enlist(task, counter) }
+  counter
+}
+
+// Gives a counter another producer. A closed counter can't be reopened, since waits may already
+// have failed on its final value.
+pub fn Kernel.add_producer(edit self, task: TaskId, counter: CounterId) fails Refusal {
+  claim fails == (old self).is_closed(counter)
+  claim if fails { identical(self, old self) }
+
+  if @is_closed(counter) { fail :closed(counter) }
+  @enlist(task, counter)
+}
+
+fn Kernel.enlist(edit self, task: TaskId, counter: CounterId) {
+  if @is_producer(task, counter) { return }
+  edit products = @tasks[task].products
+  products.insert(products.partition_point(other => other < counter), counter)
+  if @status(task) is not :exited { @counters[counter].live_producers += 1 }
+}
+
+pub fn Kernel.is_producer(self, task: TaskId, counter: CounterId) -> Bool {
+  products = @tasks[task].products
+  products.get(products.partition_point(other => other < counter)) == counter
+}
+
+pub fn Kernel.value(self, counter: CounterId) -> Count { @counters[counter].value }
+
+// Whether all of a counter's producers have exited, so that its value is final.
+pub fn Kernel.is_closed(self, counter: CounterId) -> Bool { @counters[counter].live_producers == 0 }
+
+// Raises a counter on behalf of one of its producers.
+pub fn Kernel.advance(edit self, task: TaskId, counter: CounterId, amount: Count = 1)
+    fails Refusal {
+  claim succeeds
+    == ((old self).status(task) is :running
+      and (old self).is_producer(task, counter)
+      and not (old self).is_closed(counter)
+      and (old self).value(counter) + amount <= Int.max_value())
+
+  claim if succeeds { @value(counter) == (old self).value(counter) + amount }
+  claim if fails { identical(self, old self) }
+
+  if @status(task) is not :running { fail :not_running(task) }
+  if not @is_producer(task, counter) { fail :not_a_producer(task, counter) }
+  if @is_closed(counter) { panic("a counter with a running producer is open") }
+  value = @value(counter).checked_add(amount) else fail :overflow(counter)
+  @counters[counter].value = value
+}
+
+// Ends a task, and closes each counter whose last producer it was.
+pub fn Kernel.exit(edit self, task: TaskId) fails Refusal {
+  claim fails == ((old self).status(task) is :exited)
+  claim if fails { identical(self, old self) }
+
+  if @status(task) is :exited { fail :not_running(task) }
+  @tasks[task].status = :exited
+  for counter in @tasks[task].products { @counters[counter].live_producers -= 1 }
+}
+
+pub fn Kernel.add_sequencer(edit self) -> SequencerId {
+  claim Int(result) == old @next_tickets.size and @tickets_taken(result) == 0
+
+  sequencer = SequencerId(@next_tickets.size)
+  @next_tickets.push(0)
+  sequencer
+}
+
+// Returns the next ticket. The first is 0, so a ticket is also the count to wait for, on a counter
+// that each holder advances when it's done.
+pub fn Kernel.take_ticket(edit self, sequencer: SequencerId) -> Count {
+  claim result == (old self).tickets_taken(sequencer)
+  claim @next_tickets.size == old @next_tickets.size
+  claim every i, ticket in old @next_tickets {
+    @next_tickets[i] == if i == Int(sequencer) { ticket + 1 } else { ticket }
+  }
+
+  ticket = @next_tickets[sequencer]
+  @next_tickets[sequencer] += 1
+  ticket
+}
+
+pub fn Kernel.tickets_taken(self, sequencer: SequencerId) -> Count { @next_tickets[sequencer] }
+
+// No counter fell, and each that was closed is still closed, at the same value.
+spec fn counters_only_rose(before: [Counter], after: [Counter]) -> Bool {
+  after.size >= before.size and every i, counter in before {
+    if counter.live_producers == 0 {
+      after[i].live_producers == 0 and after[i].value == counter.value
+    } else {
+      after[i].value >= counter.value
+    }
+  }
+}
