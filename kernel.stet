@@ -13,6 +13,9 @@ pub type SequencerId = index of Kernel.next_tickets
 
 pub type Count = Int where it >= 0
 
+// A threshold is met once its counter is at least `count`, so one of 0 or less always is.
+pub data Threshold { counter: CounterId, count: Int }
+
 pub type Status = running | exited
 
 // Why a call was refused. A refused call changes nothing.
