@@ -6,6 +6,8 @@
 
 pub module
 
+import ./wait_queues { WaitQueues }
+
 // An id is only good for the kernel or the plan that gave it out. Each kind counts up from 0.
 pub type TaskId = index of Kernel.tasks
 pub type CounterId = index of Kernel.counters
@@ -16,7 +18,13 @@ pub type Count = Int where it >= 0
 // A threshold is met once its counter is at least `count`, so one of 0 or less always is.
 pub data Threshold { counter: CounterId, count: Int }
 
-pub type Status = running | exited
+// Whether a wait needs all of its thresholds, or any one of them.
+pub type Mode = all_of | any_of
+
+// How a wait begins. The task is only waiting if it's `blocked`.
+pub type Verdict = met | blocked
+
+pub type Status = running | waiting(Mode) | exited
 
 // Why a call was refused. A refused call changes nothing.
 pub type Refusal =
@@ -38,24 +46,31 @@ Refusal is Shown {
 
 type Task {
   status: Status = :running,
+  queued: Size = 0,  // While it waits, how many of its thresholds are still in a queue.
   products: List<CounterId> = [],  // In rising order, for a binary search.
 }
 
 type Counter { value: Count = 0, live_producers: Size = 0 }
 
-pub type Kernel { tasks: List<Task>, counters: List<Counter>, next_tickets: List<Count> }
+pub type Kernel {
+  tasks: List<Task> = [],
+  counters: List<Counter> = [],
+  next_tickets: List<Count> = [],
+  queues: WaitQueues = WaitQueues.new(),
+}
   claim every pub method { counters_only_rose(old @counters, @counters) }
   claim every pub method except [take_ticket] {
     @next_tickets.size >= old @next_tickets.size
       and every i, ticket in old @next_tickets { @next_tickets[i] == ticket }
   }
 
-pub fn Kernel.new() -> Kernel { Kernel { tasks: [], counters: [], next_tickets: [] } }
+pub fn Kernel.new() -> Kernel { Kernel {} }
 
 // Adds a task, which is running.
 pub fn Kernel.add_task(edit self) -> TaskId {
   task = TaskId(@tasks.size)
   @tasks.push(Task {})
+  @queues.add_task()
   task
 }
 
@@ -66,6 +81,7 @@ pub fn Kernel.status(self, task: TaskId) -> Status { @tasks[task].status }
 pub fn Kernel.add_counter(edit self, producers: [TaskId]) -> CounterId {
   counter = CounterId(@counters.size)
   @counters.push(Counter {})
+  @queues.add_counter()
   for task in producers { @enlist(task, counter) }
   counter
 }
@@ -97,9 +113,63 @@ pub fn Kernel.value(self, counter: CounterId) -> Count { @counters[counter].valu
 // Whether all of a counter's producers have exited, so that its value is final.
 pub fn Kernel.is_closed(self, counter: CounterId) -> Bool { @counters[counter].live_producers == 0 }
 
-// Raises a counter on behalf of one of its producers.
-pub fn Kernel.advance(edit self, task: TaskId, counter: CounterId, amount: Count = 1)
+pub fn Kernel.is_met(self, threshold: Threshold) -> Bool {
+  @value(threshold.counter) >= threshold.count
+}
+
+// Has a running task wait for all or any of some thresholds. If it's blocked, a later call will
+// return it, once.
+pub fn Kernel.wait(edit self, task: TaskId, mode: Mode, thresholds: [Threshold]) -> Verdict
     fails Refusal {
+  claim succeeds == ((old self).status(task) is :running)
+  claim if succeeds {
+    (result == :met) == is_satisfied(old @counters, mode, thresholds)
+  }
+
+  claim if succeeds and result == :blocked {
+    @status(task) == :waiting(mode)
+  } else {
+    identical(self, old self)
+  }
+
+  if @status(task) is not :running { fail :not_running(task) }
+  verdict = @judge(mode, thresholds)
+  if verdict == :blocked { @block(task, mode, thresholds) }
+  verdict
+}
+
+fn Kernel.judge(self, mode: Mode, thresholds: [Threshold]) -> Verdict {
+  match mode {
+    :all_of if thresholds.all(each => @is_met(each)) => :met
+    :any_of if thresholds.any(each => @is_met(each)) => :met
+    :all_of | :any_of => :blocked
+  }
+}
+
+fn Kernel.block(edit self, task: TaskId, mode: Mode, thresholds: [Threshold]) {
+  var queued = 0
+  for threshold in thresholds {
+    if @is_met(threshold) { continue }
+    @queues.enqueue(task, threshold)
+    queued += 1
+  }
+
+  @tasks[task].status = :waiting(mode)
+  @tasks[task].queued = queued
+}
+
+// The thresholds of a task's wait that are still undecided. There are none unless it's waiting.
+pub fn Kernel.awaited(self, task: TaskId) -> List<Threshold> { @queues.queued_for(task) }
+
+// Raises a counter on behalf of one of its producers, and returns the tasks whose waits that
+// completes, which are now running. They're in order of the counts that woke them, and then of
+// when they began to wait.
+pub fn Kernel.advance(
+  edit self,
+  task: TaskId,
+  counter: CounterId,
+  amount: Count = 1,
+) -> List<TaskId> fails Refusal {
   claim succeeds
     == ((old self).status(task) is :running
       and (old self).is_producer(task, counter)
@@ -114,15 +184,41 @@ pub fn Kernel.advance(edit self, task: TaskId, counter: CounterId, amount: Count
   if @is_closed(counter) { panic("a counter with a running producer is open") }
   value = @value(counter).checked_add(amount) else fail :overflow(counter)
   @counters[counter].value = value
+
+  var woken = List<TaskId>()
+  @drain(edit woken, counter, limit: value, decisive_for: :any_of)
+  woken
 }
 
-// Ends a task, and closes each counter whose last producer it was.
+// Takes the thresholds up to `limit` out of a counter's queue. One is enough to end a wait whose
+// mode is `decisive_for`, and any other wait ends when it has none left.
+fn Kernel.drain(
+  edit self,
+  edit woken: List<TaskId>,
+  counter: CounterId,
+  limit: Int,
+  decisive_for: Mode,
+) {
+  while @queues.pop_up_to(counter, limit) is some(id) {
+    edit task = @tasks[id]
+    :waiting(mode) = task.status else panic("only a waiting task is in a queue")
+    task.queued -= 1
+    if mode == decisive_for or task.queued == 0 {
+      task.status = :running
+      @queues.withdraw(id)
+      woken.push(id)
+    }
+  }
+}
+
+// Ends a task, even one that's waiting, and closes each counter whose last producer it was.
 pub fn Kernel.exit(edit self, task: TaskId) fails Refusal {
   claim fails == ((old self).status(task) is :exited)
   claim if fails { identical(self, old self) }
 
   if @status(task) is :exited { fail :not_running(task) }
   @tasks[task].status = :exited
+  @queues.withdraw(task)
   for counter in @tasks[task].products { @counters[counter].live_producers -= 1 }
 }
 
@@ -159,4 +255,15 @@ spec fn counters_only_rose(before: [Counter], after: [Counter]) -> Bool {
       after[i].value >= counter.value
     }
   }
+}
+
+spec fn is_satisfied(counters: [Counter], mode: Mode, thresholds: [Threshold]) -> Bool {
+  match mode {
+    :all_of => every threshold in thresholds { has_reached(counters, threshold) }
+    :any_of => any threshold in thresholds { has_reached(counters, threshold) }
+  }
+}
+
+spec fn has_reached(counters: [Counter], threshold: Threshold) -> Bool {
+  counters.get(Int(threshold.counter)) is some(counter) and threshold.count <= counter.value
 }

@@ -11,7 +11,7 @@ test "only a running producer may advance a counter" {
   maker = kernel.add_task()
   stranger = kernel.add_task()
   made = kernel.add_counter([maker])
-  kernel.advance(maker, made, 3)
+  _ = kernel.advance(maker, made, 3)
   expect kernel.advance(stranger, made) fails :not_a_producer(_, _)
   kernel.exit(maker)
   expect kernel.advance(maker, made) fails :not_running(_)
@@ -37,7 +37,74 @@ test "a counter reaches the largest Int, and doesn't wrap" {
   var kernel = Kernel()
   maker = kernel.add_task()
   made = kernel.add_counter([maker])
-  kernel.advance(maker, made, Int.max_value())
+  _ = kernel.advance(maker, made, Int.max_value())
   expect kernel.advance(maker, made) fails :overflow(_)
   expect kernel.value(made) == Int.max_value()
+}
+
+// In `workshop`, each counter has a producer of its own, and three more tasks are free to wait.
+const bolt_maker = TaskId(0)
+const nut_maker = TaskId(1)
+const ann = TaskId(2)
+const bob = TaskId(3)
+const cat = TaskId(4)
+
+fn workshop() -> Kernel {
+  var kernel = Kernel()
+  for _ in 0..5 { _ = kernel.add_task() }
+  for maker in [bolt_maker, nut_maker] { _ = kernel.add_counter([maker]) }
+  kernel
+}
+
+fn bolts(count: Int) -> Threshold { Threshold { counter: CounterId(0), count } }
+fn nuts(count: Int) -> Threshold { Threshold { counter: CounterId(1), count } }
+
+fn Kernel.make_bolts(edit self, amount: Count) -> List<TaskId> {
+  @advance(bolt_maker, CounterId(0), amount)
+}
+
+fn Kernel.make_nuts(edit self, amount: Count) -> List<TaskId> {
+  @advance(nut_maker, CounterId(1), amount)
+}
+
+test "a task that waits for item fifty wakes at item fifty, and not again" {
+  var kernel = workshop()
+  expect kernel.wait(ann, each(Mode.all), [bolts(50)]) == :blocked
+  expect kernel.make_bolts(49) == [] and kernel.make_bolts(0) == []
+  expect kernel.make_bolts(1) == [ann] and kernel.status(ann) == :running
+  expect kernel.make_bolts(1) == []
+}
+
+test "tasks wake in order of their counts, and ties in order of arrival" {
+  var kernel = workshop()
+  for (task, count) in [(cat, 5), (bob, 2), (ann, 5)] {
+    _ = kernel.wait(task, :all_of, [bolts(count)])
+  }
+
+  expect kernel.make_bolts(9) == [bob, cat, ann]
+}
+
+test "a wait for all ends with its last threshold" {
+  var kernel = workshop()
+  _ = kernel.wait(ann, :all_of, [bolts(1), nuts(2), bolts(3), nuts(-1)])
+  expect kernel.make_bolts(2) == [] and kernel.make_nuts(2) == []
+  expect kernel.awaited(ann) == [bolts(3)]
+  expect kernel.make_bolts(1) == [ann]
+}
+
+test "a wait for any wakes once, and leaves nothing behind to end the next wait" {
+  var kernel = workshop()
+  _ = kernel.wait(ann, :any_of, [bolts(1), bolts(2), nuts(1)])
+  expect kernel.make_bolts(2) == [ann]
+  _ = kernel.wait(ann, :any_of, [nuts(2)])
+  expect kernel.make_nuts(1) == [] and kernel.make_nuts(1) == [ann]
+}
+
+test "a waiting task can't act, and if it's ended it never wakes" {
+  var kernel = workshop()
+  _ = kernel.wait(nut_maker, :all_of, [bolts(1)])
+  expect kernel.make_nuts(1) fails :not_running(_)
+  expect kernel.wait(nut_maker, :all_of, []) fails :not_running(_)
+  kernel.exit(nut_maker)
+  expect kernel.make_bolts(1) == []
 }
