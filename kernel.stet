@@ -22,7 +22,7 @@ pub data Threshold { counter: CounterId, count: Int }
 pub type Mode = all_of | any_of
 
 // How a wait begins. The task is only waiting if it's `blocked`.
-pub type Verdict = met | blocked
+pub type Verdict = met | failed | blocked
 
 pub type Status = running | waiting(Mode) | exited
 
@@ -117,13 +117,22 @@ pub fn Kernel.is_met(self, threshold: Threshold) -> Bool {
   @value(threshold.counter) >= threshold.count
 }
 
-// Has a running task wait for all or any of some thresholds. If it's blocked, a later call will
-// return it, once.
+// Whether a threshold is beyond its counter's final value.
+pub fn Kernel.is_out_of_reach(self, threshold: Threshold) -> Bool {
+  @is_closed(threshold.counter) and not @is_met(threshold)
+}
+
+// Has a running task wait for all or any of some thresholds. If it's blocked, the `advance` or the
+// `exit` that ends the wait will return it. All of no thresholds are met, and any of none fails.
 pub fn Kernel.wait(edit self, task: TaskId, mode: Mode, thresholds: [Threshold]) -> Verdict
     fails Refusal {
   claim succeeds == ((old self).status(task) is :running)
   claim if succeeds {
     (result == :met) == is_satisfied(old @counters, mode, thresholds)
+  }
+
+  claim if succeeds {
+    (result == :failed) == is_hopeless(old @counters, mode, thresholds)
   }
 
   claim if succeeds and result == :blocked {
@@ -142,6 +151,8 @@ fn Kernel.judge(self, mode: Mode, thresholds: [Threshold]) -> Verdict {
   match mode {
     :all_of if thresholds.all(each => @is_met(each)) => :met
     :any_of if thresholds.any(each => @is_met(each)) => :met
+    :all_of if thresholds.any(each => @is_out_of_reach(each)) => :failed
+    :any_of if thresholds.all(each => @is_out_of_reach(each)) => :failed
     :all_of | :any_of => :blocked
   }
 }
@@ -149,7 +160,7 @@ fn Kernel.judge(self, mode: Mode, thresholds: [Threshold]) -> Verdict {
 fn Kernel.block(edit self, task: TaskId, mode: Mode, thresholds: [Threshold]) {
   var queued = 0
   for threshold in thresholds {
-    if @is_met(threshold) { continue }
+    if @is_met(threshold) or @is_out_of_reach(threshold) { continue }
     @queues.enqueue(task, threshold)
     queued += 1
   }
@@ -211,15 +222,28 @@ fn Kernel.drain(
   }
 }
 
-// Ends a task, even one that's waiting, and closes each counter whose last producer it was.
-pub fn Kernel.exit(edit self, task: TaskId) fails Refusal {
+// Ends a task, even one that's waiting, and closes each counter whose last producer it was. Returns
+// the tasks whose waits can no longer be met. Those waits have failed, and their tasks are running.
+pub fn Kernel.exit(edit self, task: TaskId) -> List<TaskId> fails Refusal {
   claim fails == ((old self).status(task) is :exited)
-  claim if fails { identical(self, old self) }
+  claim if succeeds { @status(task) is :exited } else { identical(self, old self) }
 
   if @status(task) is :exited { fail :not_running(task) }
   @tasks[task].status = :exited
   @queues.withdraw(task)
-  for counter in @tasks[task].products { @counters[counter].live_producers -= 1 }
+
+  var failed = List<TaskId>()
+  for i in 0..@tasks[task].products.size {
+    counter = @tasks[task].products[i]
+    @counters[counter].live_producers -= 1
+
+    // Whatever is still queued is beyond the final value, since advances took out the rest.
+    if @is_closed(counter) {
+      @drain(edit failed, counter, limit: Int.max_value(), decisive_for: :all_of)
+    }
+  }
+
+  failed
 }
 
 pub fn Kernel.add_sequencer(edit self) -> SequencerId {
@@ -264,6 +288,19 @@ spec fn is_satisfied(counters: [Counter], mode: Mode, thresholds: [Threshold]) -
   }
 }
 
+spec fn is_hopeless(counters: [Counter], mode: Mode, thresholds: [Threshold]) -> Bool {
+  match mode {
+    :all_of => any threshold in thresholds { has_ended_short(counters, threshold) }
+    :any_of => every threshold in thresholds { has_ended_short(counters, threshold) }
+  }
+}
+
 spec fn has_reached(counters: [Counter], threshold: Threshold) -> Bool {
   counters.get(Int(threshold.counter)) is some(counter) and threshold.count <= counter.value
+}
+
+spec fn has_ended_short(counters: [Counter], threshold: Threshold) -> Bool {
+  counters.get(Int(threshold.counter)) is some(counter)
+    and counter.live_producers == 0
+    and counter.value < threshold.count
 }

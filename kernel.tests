@@ -13,7 +13,7 @@ test "only a running producer may advance a counter" {
   made = kernel.add_counter([maker])
   _ = kernel.advance(maker, made, 3)
   expect kernel.advance(stranger, made) fails :not_a_producer(_, _)
-  kernel.exit(maker)
+  _ = kernel.exit(maker)
   expect kernel.advance(maker, made) fails :not_running(_)
   expect kernel.exit(maker) fails :not_running(_)
   expect kernel.value(made) == 3
@@ -25,9 +25,9 @@ test "a counter closes with its last producer, and can't be reopened" {
   second = kernel.add_task()
   made = kernel.add_counter([first, first])
   kernel.add_producer(second, made)
-  kernel.exit(first)
+  _ = kernel.exit(first)
   expect not kernel.is_closed(made)
-  kernel.exit(second)
+  _ = kernel.exit(second)
   expect kernel.is_closed(made)
   late = kernel.add_task()
   expect kernel.add_producer(late, made) fails :closed(_)
@@ -105,6 +105,44 @@ test "a waiting task can't act, and if it's ended it never wakes" {
   _ = kernel.wait(nut_maker, :all_of, [bolts(1)])
   expect kernel.make_nuts(1) fails :not_running(_)
   expect kernel.wait(nut_maker, :all_of, []) fails :not_running(_)
-  kernel.exit(nut_maker)
+  _ = kernel.exit(nut_maker)
   expect kernel.make_bolts(1) == []
+}
+
+test "the last exit fails the waits beyond the final value, then and later" {
+  var kernel = workshop()
+  mode = each(Mode.all)
+  _ = kernel.wait(ann, mode, [bolts(Int.max_value())])
+  _ = kernel.wait(bob, mode, [bolts(50)])
+  expect kernel.make_bolts(49) == []
+  expect kernel.exit(bolt_maker) == [bob, ann]
+  expect kernel.wait(ann, mode, [bolts(50)]) == :failed
+  expect kernel.wait(ann, mode, [bolts(49)]) == :met
+}
+
+test "a wait for all survives the closing of a counter that had satisfied it" {
+  var kernel = workshop()
+  _ = kernel.wait(ann, :all_of, [bolts(2), nuts(1)])
+  _ = kernel.wait(bob, :all_of, [bolts(3), nuts(1)])
+  expect kernel.make_bolts(2) == []
+  expect kernel.exit(bolt_maker) == [bob]
+  expect kernel.make_nuts(1) == [ann]
+}
+
+test "a wait for any fails only when its last chance has gone" {
+  var kernel = workshop()
+  _ = kernel.wait(ann, :any_of, [bolts(1), nuts(1)])
+  _ = kernel.wait(bob, :any_of, [bolts(1), nuts(2)])
+  expect kernel.exit(bolt_maker) == []
+  expect kernel.wait(cat, :any_of, [bolts(1), nuts(2)]) == :blocked
+  expect kernel.make_nuts(1) == [ann]
+  expect kernel.exit(nut_maker) == [bob, cat]
+}
+
+test "a wait that nothing could end doesn't block" {
+  var kernel = workshop()
+  orphan = kernel.add_counter([])
+  expect kernel.wait(ann, :all_of, [Threshold { counter: orphan, count: 1 }]) == :failed
+  expect kernel.wait(ann, :any_of, []) == :failed
+  expect kernel.wait(ann, :all_of, []) == :met
 }
