@@ -1,0 +1,106 @@
+// Makes the same random calls on a kernel and on the model, including calls that must be refused.
+import random { Rng }
+import ../kernel { CounterId, Kernel, Mode, TaskId, Threshold }
+import ./model { Model, Wait }
+
+data Pair { kernel: Kernel = Kernel(), model: Model = Model {}, task_count: Int = 0, rng: Rng }
+
+fn Pair.some_task(edit self) -> TaskId { TaskId(@rng.below(@task_count)) }
+
+fn Pair.some_counter(edit self) -> CounterId { CounterId(@rng.below(@model.values.size)) }
+
+fn Pair.add_task(edit self) {
+  expect @kernel.add_task() == TaskId(@task_count)
+  @task_count += 1
+}
+
+fn Pair.add_counter(edit self) {
+  size = 1 + @rng.below(3)
+  producers = List.filled_by(size, _ => @some_task())
+  expect @kernel.add_counter(producers) == CounterId(@model.values.size)
+  @model.add_counter(producers)
+}
+
+fn Pair.add_producer(edit self, task: TaskId, counter: CounterId) {
+  if @model.live_producers(counter).is_empty() {
+    expect @kernel.add_producer(task, counter) fails :closed(_)
+  } else {
+    @kernel.add_producer(task, counter)
+    @model.producers[Int(counter)].push(task)
+  }
+}
+
+// The counts are close to the counters' values, so that many waits block and later end.
+fn Pair.wait(edit self, task: TaskId) {
+  size = @rng.below(4)
+  thresholds = List.filled_by(size, _ => {
+    counter = @some_counter()
+    Threshold { counter, count: @model.values[Int(counter)] + @rng.below(6) - 1 }
+  })
+
+  mode = Mode.all[@rng.below(2)]
+  if @model.status(task) is :running {
+    expect @kernel.wait(task, mode, thresholds) == @model.wait(Wait { task, mode, thresholds })
+  } else {
+    expect @kernel.wait(task, mode, thresholds) fails :not_running(_)
+  }
+}
+
+fn Pair.advance(edit self, task: TaskId, counter: CounterId) {
+  amount = @rng.below(4)
+  if @model.status(task) is not :running {
+    expect @kernel.advance(task, counter, amount) fails :not_running(_)
+  } else if not @model.producers[Int(counter)].has(task) {
+    expect @kernel.advance(task, counter, amount) fails :not_a_producer(_, _)
+  } else {
+    expect @kernel.advance(task, counter, amount) == @model.advance(counter, amount)
+  }
+}
+
+// No order is promised among the waits that one exit fails.
+fn Pair.exit(edit self, task: TaskId) {
+  if @model.status(task) is :exited {
+    expect @kernel.exit(task) fails :not_running(_)
+  } else {
+    expect @kernel.exit(task).sorted() == @model.exit(task).sorted()
+  }
+}
+
+fn Pair.make_a_call(edit self) {
+  task = @some_task()
+  counter = @some_counter()
+  match @rng.below(24) {
+    0 => @add_task()
+    1 => @add_counter()
+    2 | 3 => @add_producer(task, counter)
+    4 | 5 => @exit(task)
+    6..=14 => @wait(task)
+    15..=18 => @advance(task, counter)
+    else => @advance(@model.producers[Int(counter)][0], counter)
+  }
+}
+
+fn Pair.expect_same_state(self) {
+  for i in 0..@task_count {
+    task = TaskId(i)
+    asked = @model.waits.filter(wait => wait.task == task).flat_map(wait => wait.thresholds)
+    expect @kernel.status(task) == @model.status(task)
+    expect @kernel.awaited(task) == asked.filter(each => @model.is_undecided(each))
+  }
+
+  for i, value in @model.values {
+    counter = CounterId(i)
+    expect @kernel.value(counter) == value
+    expect @kernel.is_closed(counter) == @model.live_producers(counter).is_empty()
+  }
+}
+
+test "the kernel wakes and fails the same tasks as the model" (seed: u64) {
+  var pair = Pair { rng: random.new(seed) }
+  for _ in 0..2 + pair.rng.below(12) { pair.add_task() }
+  for _ in 0..3 { pair.add_counter() }
+  for _ in 0..80 {
+    pair.make_a_call()
+    pair.expect_same_state()
+  }
+}
