@@ -188,6 +188,7 @@ pub fn Kernel.advance(
       and (old self).value(counter) + amount <= Int.max_value())
 
   claim if succeeds { @value(counter) == (old self).value(counter) + amount }
+  claim if succeeds { woke_once_each(old @tasks, @tasks, result) }
   claim if fails { identical(self, old self) }
 
   if @status(task) is not :running { fail :not_running(task) }
@@ -195,22 +196,19 @@ pub fn Kernel.advance(
   if @is_closed(counter) { panic("a counter with a running producer is open") }
   value = @value(counter).checked_add(amount) else fail :overflow(counter)
   @counters[counter].value = value
-
-  var woken = List<TaskId>()
-  @drain(edit woken, counter, limit: value, decisive_for: :any_of)
-  woken
+  @drain(counter, limit: value, decisive_for: :any_of)
 }
 
-// Takes the thresholds up to `limit` out of a counter's queue. One is enough to end a wait whose
-// mode is `decisive_for`, and any other wait ends when it has none left.
-fn Kernel.drain(
-  edit self,
-  edit woken: List<TaskId>,
-  counter: CounterId,
-  limit: Int,
-  decisive_for: Mode,
-) {
+// Takes the thresholds up to `limit` out of a counter's queue, and returns the tasks whose waits
+// that ends. One threshold is enough for a wait whose mode is `decisive_for`, and any other wait
+// ends when it has none left.
+fn Kernel.drain(edit self, counter: CounterId, limit: Int, decisive_for: Mode) -> List<TaskId> {
+  claim woke_once_each(old @tasks, @tasks, result)
+
+  var woken = List<TaskId>()
   while @queues.pop_up_to(counter, limit) is some(id) {
+    invariant woke_once_each(old @tasks, @tasks, woken)
+
     edit task = @tasks[id]
     :waiting(mode) = task.status else panic("only a waiting task is in a queue")
     task.queued -= 1
@@ -220,6 +218,8 @@ fn Kernel.drain(
       woken.push(id)
     }
   }
+
+  woken
 }
 
 // Ends a task, even one that's waiting, and closes each counter whose last producer it was. Returns
@@ -239,7 +239,7 @@ pub fn Kernel.exit(edit self, task: TaskId) -> List<TaskId> fails Refusal {
 
     // Whatever is still queued is beyond the final value, since advances took out the rest.
     if @is_closed(counter) {
-      @drain(edit failed, counter, limit: Int.max_value(), decisive_for: :all_of)
+      failed.append(@drain(counter, limit: Int.max_value(), decisive_for: :all_of))
     }
   }
 
@@ -279,6 +279,21 @@ spec fn counters_only_rose(before: [Counter], after: [Counter]) -> Bool {
       after[i].value >= counter.value
     }
   }
+}
+
+// `woken` has no repeats, its tasks went from waiting to running, and no other status changed.
+spec fn woke_once_each(before: [Task], after: [Task], woken: [TaskId]) -> Bool {
+  after.size == before.size
+    and (every i, id in woken {
+      Int(id) < before.size and every j in 0..i { woken[j] != id }
+    })
+    and every i, task in before {
+      if (any id in woken { Int(id) == i }) {
+        task.status is :waiting(_) and after[i].status is :running
+      } else {
+        after[i].status == task.status
+      }
+    }
 }
 
 spec fn is_satisfied(counters: [Counter], mode: Mode, thresholds: [Threshold]) -> Bool {
