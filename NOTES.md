@@ -15,3 +15,6 @@ SPEC.md leaves these open. Each has the answer that was chosen.
 6. Waiters that an advance doesn't affect aren't searched.
 
 ## Other rules
+- A task can be in a circular wait by itself, if it's the last live producer of what it waits for.
+- No order is promised among the waits that one exit fails, but the same calls always give the same order.
+- `exit` may end a task that's waiting, which is how a caller breaks a circular wait.

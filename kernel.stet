@@ -50,7 +50,7 @@ type Task {
   products: List<CounterId> = [],  // In rising order, for a binary search.
 }
 
-type Counter { value: Count = 0, live_producers: Size = 0 }
+type Counter { value: Count = 0, live_producers: Size = 0, producers: List<TaskId> = [] }
 
 pub type Kernel {
   tasks: List<Task> = [],
@@ -65,6 +65,10 @@ pub type Kernel {
   }
 
 pub fn Kernel.new() -> Kernel { Kernel {} }
+
+pub fn Kernel.task_count(self) -> Size { @tasks.size }
+
+pub fn Kernel.counter_count(self) -> Size { @counters.size }
 
 // Adds a task, which is running.
 pub fn Kernel.add_task(edit self) -> TaskId {
@@ -100,8 +104,13 @@ fn Kernel.enlist(edit self, task: TaskId, counter: CounterId) {
   if @is_producer(task, counter) { return }
   edit products = @tasks[task].products
   products.insert(products.partition_point(other => other < counter), counter)
+  @counters[counter].producers.push(task)
   if @status(task) is not :exited { @counters[counter].live_producers += 1 }
 }
+
+// All of a counter's producers, including those that have exited, in the order that they were
+// added.
+pub fn Kernel.producers(self, counter: CounterId) -> [TaskId] { @counters[counter].producers }
 
 pub fn Kernel.is_producer(self, task: TaskId, counter: CounterId) -> Bool {
   products = @tasks[task].products

@@ -1,0 +1,136 @@
+// Explains why a kernel's counters can't rise, and finds its circular waits. It can be asked at any
+// time, even while other tasks are running.
+
+pub module
+
+import graph { Graph }
+import ./kernel { CounterId, Kernel, TaskId, Threshold }
+
+// Why a counter can't rise. `producers_waiting` leaves out the producers that have exited.
+pub type Stall = no_producer | producers_exited(List<TaskId>) | producers_waiting(List<TaskId>)
+
+// Returns none if one of the counter's producers is running.
+pub fn stall(kernel: Kernel, counter: CounterId) -> Stall? {
+  if kernel.producers(counter).is_empty() { return :no_producer }
+  if kernel.is_closed(counter) { return :producers_exited(kernel.producers(counter)) }
+  live = live_producers(kernel, counter)
+  if live.any(task => kernel.status(task) is :running) { none } else { :producers_waiting(live) }
+}
+
+fn live_producers(kernel: Kernel, counter: CounterId) -> List<TaskId> {
+  kernel.producers(counter).filter(task => kernel.status(task) is not :exited)
+}
+
+// A task, and one of the thresholds that it waits for.
+pub data Need { task: TaskId, threshold: Threshold }
+
+// Tasks that all wait on each other, and whose waits can't be met by any task outside the group.
+pub data CircularWait {
+  tasks: List<TaskId>,  // In rising order.
+
+  // One loop within the group. Each counter is produced by the next task, and the last by the
+  // first.
+  cycle: List<Need>,
+}
+
+// Returns the largest such groups, in order of their first tasks. A task that only waits behind a
+// group isn't part of it.
+//
+// A cycle of waits isn't enough, since another producer or another choice in an `any_of` may break
+// it. So this drops whatever has a way out of its cycles, and looks again until nothing does. Each
+// pass takes linear time. Two usually do, but a contrived tangle can need one for every few tasks.
+pub fn circular_waits(kernel: Kernel) -> List<CircularWait> {
+  var waits = WaitGraph(kernel)
+  while waits.drop_escapes() { waits.regroup() }
+
+  var members = Map<Int, List<TaskId>>()
+  for node, group in waits.groups[..kernel.task_count()] {
+    if group is some(label) { members.get_or_insert(label, []).push(TaskId(node)) }
+  }
+
+  members.map((_, tasks) => CircularWait { tasks, cycle: waits.cycle_from(kernel, tasks[0]) })
+}
+
+// The nodes are the tasks, and then the counters. A task leads to the counters that it waits for,
+// and a counter to its live producers. Edges from task to task would take quadratic space when many
+// tasks share a counter, as they do in a ticket lock.
+type WaitGraph {
+  edges: Graph,
+  back_edges: Graph,
+  needs_all: List<Bool>,  // For any other node, one successor is enough to let it go on.
+  groups: List<Int?>,     // Nodes that are on cycles together share a label. The rest are dropped.
+}
+
+fn counter_node(kernel: Kernel, counter: CounterId) -> Int { kernel.task_count() + Int(counter) }
+
+fn WaitGraph.new(kernel: Kernel) -> WaitGraph {
+  var edges = Graph(), needs_all = List<Bool>()
+  for i in 0..kernel.task_count() {
+    for threshold in kernel.awaited(TaskId(i)) {
+      edges.add(counter_node(kernel, threshold.counter))
+    }
+
+    edges.end_node()
+    needs_all.push(kernel.status(TaskId(i)) is :waiting(:all_of))
+  }
+
+  for i in 0..kernel.counter_count() {
+    for task in live_producers(kernel, CounterId(i)) { edges.add(Int(task)) }
+    edges.end_node()
+    needs_all.push(false)
+  }
+
+  back_edges = edges.reversed()
+  groups = edges.cycles()
+  WaitGraph { edges, back_edges, needs_all, groups }
+}
+
+fn WaitGraph.are_together(self, a: Int, b: Int) -> Bool {
+  @groups[a] is not none and @groups[a] == @groups[b]
+}
+
+// Drops each node that could go on if everything outside its group did, and then those that could
+// follow it. Returns whether there were any.
+fn WaitGraph.drop_escapes(edit self) -> Bool {
+  var edges_inside = List.filled_by(
+    @groups.size,
+    node => @edges.successors(node).count(next => @are_together(node, next)),
+  )
+  var suspects = List.filled_by(@groups.size, node => node), has_dropped = false
+  while suspects.pop() is some(node) {
+    needed_inside = if @needs_all[node] { 1 } else { @edges.successors(node).size }
+    if @groups[node] is none or edges_inside[node] >= needed_inside { continue }
+
+    for previous in @back_edges.successors(node) {
+      if not @are_together(previous, node) { continue }
+      edges_inside[previous] -= 1
+      suspects.push(previous)
+    }
+
+    @groups[node] = none
+    has_dropped = true
+  }
+
+  has_dropped
+}
+
+// Dropping nodes can split a group.
+fn WaitGraph.regroup(edit self) {
+  @groups = @edges.filter_edges((from, edge) => @are_together(from, edge.target)).cycles()
+}
+
+// Follows waits within a group until it comes to a task for the second time.
+fn WaitGraph.cycle_from(self, kernel: Kernel, start: TaskId) -> List<Need> {
+  var path = List<Need>(), positions = Map<TaskId, Int>(), task = start
+  loop {
+    if positions.get(task) is some(position) { return path.split_off(position) }
+    positions[task] = path.size
+
+    awaited = kernel.awaited(task)
+    threshold = awaited.first_where(
+      each => @are_together(Int(task), counter_node(kernel, each.counter))
+    ) else panic("a task in a group waits for a counter in it")
+    path.push(Need { task, threshold })
+    task = TaskId(@edges.successors(counter_node(kernel, threshold.counter))[0])
+  }
+}
