@@ -1,0 +1,131 @@
+// Runs compiled scripts on a kernel, in turns, until no task can run.
+
+import ./kernel { Count, CounterId, Kernel, TaskId, Threshold }
+import ./report { Action, Event, Names, Outcome, Report }
+import ./script { Code, WaitOp }
+
+pub type TurnLength = Int where it >= 1
+
+pub data Options {
+  // How many steps a task takes before the next one has a turn, unless it blocks or exits first.
+  steps_per_turn: TurnLength = 1,
+
+  // Without a schedule, a run's memory doesn't grow with its length.
+  keeps_schedule: Bool = true,
+}
+
+// A task's script took a counter outside the range of an Int.
+pub data Overflow { task: TaskId, counter: CounterId }
+
+Overflow is Shown {
+  fn text(self) -> Text {
+    "task {Int(@task)} needs a count of counter {Int(@counter)} that doesn't fit in an Int"
+  }
+}
+
+// How far a task has got. A task whose wait has failed exits at its next step.
+type Progress { next_op: u32, has_failed: Bool = false }
+
+type Scheduler {
+  options: Options,
+  kernel: Kernel,
+  progress: SideTable<TaskId, Progress>,
+  ready: Deque<TaskId>,
+  schedule: List<Event> = [],
+  // The latest wait's, which are kept here to reuse their memory.
+  thresholds: List<Threshold> = [],
+}
+
+pub fn run(code: Code, names: Names, options: Options) -> Report fails Overflow {
+  var scheduler = Scheduler(code, options)
+  while scheduler.ready.pop_front() is some(task) { scheduler.give_turn(code, task) }
+  scheduler.into_report(names)
+}
+
+fn Scheduler.new(code: Code, options: Options) -> Scheduler {
+  var kernel = Kernel()
+  tasks = code.starts.items.map(_ => kernel.add_task())
+  for producers in code.producers.items { _ = kernel.add_counter(producers) }
+  progress =
+    SideTable<TaskId, Progress>.filled_by(code.starts.items, start => Progress { next_op: start })
+  Scheduler { options, kernel, progress, ready: Deque.of(tasks) }
+}
+
+fn Scheduler.give_turn(edit self, code: Code, task: TaskId) fails Overflow {
+  for _ in 0..@options.steps_per_turn {
+    @step(code, task)
+    if @kernel.status(task) is not :running { return }
+  }
+
+  @ready.push_back(task)
+}
+
+fn Scheduler.step(edit self, code: Code, task: TaskId) fails Overflow {
+  if @progress[task].has_failed { return @exit(task) }
+  op = code.ops[@progress[task].next_op]
+  @progress[task].next_op += 1
+  match op {
+    :advance(counter, amount) => @advance(task, counter, amount)
+    :wait(wait) => @wait(code, task, wait)
+    :exit => @exit(task)
+  }
+}
+
+fn Scheduler.advance(edit self, task: TaskId, counter: CounterId, amount: Count) fails Overflow {
+  woken = @kernel.advance(task, counter, amount) catch refusal {
+    if refusal is :overflow(_) { fail Overflow { task, counter } }
+    panic("a ready task is running, and produces what its script advances")
+  }
+
+  @record(task, :advanced(counter, @kernel.value(counter)))
+  for waiter in woken {
+    @record(waiter, :woke)
+    @ready.push_back(waiter)
+  }
+}
+
+fn Scheduler.wait(edit self, code: Code, task: TaskId, wait: WaitOp) {
+  @thresholds.clear()
+  for goal in code.goals[wait.first..wait.end] {
+    @thresholds.push(Threshold { counter: goal.counter, count: goal.count })
+  }
+
+  verdict = @kernel.wait(task, wait.mode, @thresholds) catch _ { panic("a ready task is running") }
+  if verdict == :failed { @progress[task].has_failed = true }
+
+  // `record` tests this too, but only after the thresholds have been copied.
+  if @options.keeps_schedule { @record(task, :waited(wait.mode, @thresholds, verdict)) }
+}
+
+fn Scheduler.exit(edit self, task: TaskId) {
+  failed = @kernel.exit(task) catch _ { panic("a ready task is running") }
+  @record(task, :exited)
+  for waiter in failed {
+    @record(waiter, :wait_failed)
+    @progress[waiter].has_failed = true
+    @ready.push_back(waiter)
+  }
+}
+
+fn Scheduler.record(edit self, task: TaskId, take action: Action) {
+  if @options.keeps_schedule { @schedule.push(Event { task, action }) }
+}
+
+fn Scheduler.outcome(self, task: TaskId) -> Outcome {
+  match @kernel.status(task) {
+    :exited => if @progress[task].has_failed { :failed } else { :finished }
+    :waiting(_) => :stuck
+    :running => panic("a run goes on while any task is running")
+  }
+}
+
+fn Scheduler.into_report(take self, names: Names) -> Report {
+  outcomes = List.filled_by(@kernel.task_count(), i => @outcome(TaskId(i)))
+  values: List<Count> = List.filled_by(@kernel.counter_count(), i => @kernel.value(CounterId(i)))
+  Report {
+    names,
+    outcomes: SideTable { items: outcomes },
+    values: SideTable { items: values },
+    schedule: @schedule,
+  }
+}
