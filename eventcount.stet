@@ -18,6 +18,7 @@ pub type Threshold = kernel.Threshold
 
 pub type Step = script.Step
 pub type Goal = script.Goal
+pub type Base = script.Base
 pub type ScriptError = script.ScriptError
 
 pub type Options = scheduler.Options
@@ -57,4 +58,12 @@ pub fn Plan.run(self, options: Options = Options {}) -> Report fails Overflow {
 }
 
 // The goal that a counter is at least `count`.
-pub fn at(counter: CounterId, count: Int) -> Goal { Goal { counter, count } }
+pub fn at(counter: CounterId, count: Int) -> Goal {
+  Goal { counter, base: :zero, scale: 1, offset: count }
+}
+
+// The goal that a counter is at least `round * scale + offset`, inside a `repeat`. A stage that
+// takes ten items at a time has a scale of 10, and one that may run two ahead has an offset of -2.
+pub fn at_round(counter: CounterId, offset: Int = 0, scale: Int = 1) -> Goal {
+  Goal { counter, base: :round, scale, offset }
+}

@@ -52,5 +52,66 @@ test "a script that can't be run is refused" {
   expect plan.add_task("a", [:advance(CounterId(0), 1)]) fails :unknown_counter(_)
   expect plan.add_task("a", [:wait_all([at(CounterId(0), 1)])]) fails :unknown_counter(_)
   expect plan.add_task("a", [:wait_any([])]) fails :no_choices
+  made = plan.add_counter("made")
+  expect plan.add_task("a", [
+    :repeat(1, []),
+    :wait_all([at_round(made)]),
+  ]) fails :round_outside_repeat
   expect plan.run().outcomes.is_empty()
+}
+
+test "a ring of three slots is never overrun or read too early" {
+  var plan = Plan()
+  written = plan.add_counter("written")
+  taken = plan.add_counter("taken")
+  plan.add_task("reader", [:repeat(50, [:wait_all([at_round(written)]), :advance(taken, 1)])])
+  plan.add_task("writer", [
+    :repeat(50, [:wait_all([at_round(taken, offset: -3)]), :advance(written, 1)]),
+  ])
+  run = plan.run(Options { steps_per_turn: each(1, 2, 3, Int.max_value()) })
+  expect run.all_finished() and run.values.items == [50, 50]
+
+  var in_ring = 0
+  for event in run.schedule {
+    if event.action is :advanced(counter, _) {
+      in_ring += if counter == written { 1 } else { -1 }
+    }
+
+    expect 0 <= in_ring <= 3
+  }
+}
+
+fn counts_waited_for(run: Report) -> List<Int> {
+  run.schedule.filter_map(event => if event.action is :waited(_, [only], _) {
+    only.count
+  } else {
+    none
+  })
+}
+
+test "an inner loop's round carries on, and the outer loop keeps its own" {
+  var plan = Plan()
+  made = plan.add_counter("made")
+  inner = Step.repeat(3, [:wait_all([at_round(made)])])
+  plan.add_task("a", [
+    :advance(made, 99),
+    :repeat(2, [inner, :wait_all([at_round(made, offset: 1, scale: 10)])]),
+  ])
+  expect counts_waited_for(plan.run()) == [1, 2, 3, 11, 4, 5, 6, 21]
+}
+
+test "a loop with nothing to do takes no time" {
+  var plan = Plan()
+  made = plan.add_counter("made")
+  plan.add_task("a", [:repeat(Int.max_value(), [:repeat(0, [:advance(made, 1)])])])
+  expect plan.run().schedule_text() == "a exits"
+}
+
+test "a count that doesn't fit fails the run" {
+  var plan = Plan()
+  made = plan.add_counter("made")
+  huge = Int.max_value()
+  step = each(Step.advance(made, 1), Step.wait_all([at_round(made, scale: huge)]))
+  plan.add_task("a", [:advance(made, huge), :repeat(2, [step])])
+  expect plan.run() fails Overflow { .. }
 }

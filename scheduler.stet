@@ -2,7 +2,7 @@
 
 import ./kernel { Count, CounterId, Kernel, TaskId, Threshold }
 import ./report { Action, Event, Names, Outcome, Report }
-import ./script { Code, WaitOp }
+import ./script { Code, LoopOp, WaitOp }
 
 pub type TurnLength = Int where it >= 1
 
@@ -14,7 +14,7 @@ pub data Options {
   keeps_schedule: Bool = true,
 }
 
-// A task's script took a counter outside the range of an Int.
+// A task's script took a counter, or a goal for it, outside the range of an Int.
 pub data Overflow { task: TaskId, counter: CounterId }
 
 Overflow is Shown {
@@ -30,6 +30,7 @@ type Scheduler {
   options: Options,
   kernel: Kernel,
   progress: SideTable<TaskId, Progress>,
+  registers: List<Count>,
   ready: Deque<TaskId>,
   schedule: List<Event> = [],
   // The latest wait's, which are kept here to reuse their memory.
@@ -48,7 +49,8 @@ fn Scheduler.new(code: Code, options: Options) -> Scheduler {
   for producers in code.producers.items { _ = kernel.add_counter(producers) }
   progress =
     SideTable<TaskId, Progress>.filled_by(code.starts.items, start => Progress { next_op: start })
-  Scheduler { options, kernel, progress, ready: Deque.of(tasks) }
+  registers = List<Count>.filled(code.register_count, 0)
+  Scheduler { options, kernel, progress, registers, ready: Deque.of(tasks) }
 }
 
 fn Scheduler.give_turn(edit self, code: Code, task: TaskId) fails Overflow {
@@ -62,13 +64,23 @@ fn Scheduler.give_turn(edit self, code: Code, task: TaskId) fails Overflow {
 
 fn Scheduler.step(edit self, code: Code, task: TaskId) fails Overflow {
   if @progress[task].has_failed { return @exit(task) }
-  op = code.ops[@progress[task].next_op]
-  @progress[task].next_op += 1
-  match op {
-    :advance(counter, amount) => @advance(task, counter, amount)
-    :wait(wait) => @wait(code, task, wait)
-    :exit => @exit(task)
+
+  // Going around a loop doesn't count as a step.
+  loop {
+    op = code.ops[@progress[task].next_op]
+    @progress[task].next_op += 1
+    match op {
+      :advance(counter, amount) => return @advance(task, counter, amount)
+      :wait(wait) => return @wait(code, task, wait)
+      :end_round(repeat) => @end_round(task, repeat)
+      :exit => return @exit(task)
+    }
   }
+}
+
+fn Scheduler.end_round(edit self, task: TaskId, repeat: LoopOp) {
+  @registers[repeat.rounds] += 1
+  if @registers[repeat.rounds] % repeat.times != 0 { @progress[task].next_op = repeat.start }
 }
 
 fn Scheduler.advance(edit self, task: TaskId, counter: CounterId, amount: Count) fails Overflow {
@@ -84,10 +96,11 @@ fn Scheduler.advance(edit self, task: TaskId, counter: CounterId, amount: Count)
   }
 }
 
-fn Scheduler.wait(edit self, code: Code, task: TaskId, wait: WaitOp) {
+fn Scheduler.wait(edit self, code: Code, task: TaskId, wait: WaitOp) fails Overflow {
   @thresholds.clear()
-  for goal in code.goals[wait.first..wait.end] {
-    @thresholds.push(Threshold { counter: goal.counter, count: goal.count })
+  for bound in code.goals[wait.first..wait.end] {
+    threshold = bound.threshold(@registers) else fail Overflow { task, counter: bound.goal.counter }
+    @thresholds.push(threshold)
   }
 
   verdict = @kernel.wait(task, wait.mode, @thresholds) catch _ { panic("a ready task is running") }

@@ -1,32 +1,60 @@
 // What a scripted task can do, and the flat code that scripts are compiled to.
 
-import ./kernel { Count, CounterId, Mode, TaskId }
+import ./kernel { Count, CounterId, Mode, TaskId, Threshold }
 
-pub type Step = advance(CounterId, Count) | wait_all(List<Goal>) | wait_any(List<Goal>)
+pub type Step =
+  | advance(CounterId, Count)
+  | wait_all(List<Goal>)
+  | wait_any(List<Goal>)
+  | repeat(Count, List<Step>)
 
-// A count that a script waits for.
-pub data Goal { counter: CounterId, count: Int }
+// A count that a script waits for. It's `base * scale + offset`, worked out as the wait begins.
+pub data Goal { counter: CounterId, base: Base, scale: Int, offset: Int }
 
-pub type ScriptError = unknown_counter(CounterId) | no_choices
+// `round` counts the passes of the nearest `repeat`, from 1. Counters never start again, so nor
+// does an inner loop's round when an outer loop goes around.
+pub type Base = zero | round
+
+pub type ScriptError = unknown_counter(CounterId) | no_choices | round_outside_repeat
 
 ScriptError is Shown {
   fn text(self) -> Text {
     match self {
       :unknown_counter(counter) => "the plan has no counter {Int(counter)}"
       :no_choices => "a wait_any has no goals, so it could never be met"
+      :round_outside_repeat => "a goal uses the round, but isn't inside a repeat"
     }
   }
+}
+
+// The number of a place where a run keeps a count. Each starts at 0.
+pub type Register = u32
+
+// Nothing writes to this one.
+const zero_register: Register = 0
+
+// A goal, with the register that its base comes from.
+pub data BoundGoal { goal: Goal, register: Register }
+
+// Returns none if the count doesn't fit in an Int.
+pub fn BoundGoal.threshold(self, registers: [Count]) -> Threshold? {
+  base = i128(registers[@register]) + Int(@goal.base == :round)
+  Threshold { counter: @goal.counter, count: try Int.of(base * @goal.scale + @goal.offset) }
 }
 
 // A wait's goals are `Code.goals[first..end]`.
 pub data WaitOp { mode: Mode, first: u32, end: u32 }
 
-pub type Op = advance(CounterId, Count) | wait(WaitOp) | exit
+// The end of a `repeat` whose body begins at `start`. Its register counts the finished rounds.
+pub data LoopOp { times: Count, start: u32, rounds: Register }
+
+pub type Op = advance(CounterId, Count) | wait(WaitOp) | end_round(LoopOp) | exit
 
 // Every task's script, end to end. Each ends with `exit`.
 pub type Code {
   pub readonly ops: List<Op> = [],
-  pub readonly goals: List<Goal> = [],
+  pub readonly goals: List<BoundGoal> = [],
+  pub readonly register_count: u32 = 1,
   pub readonly starts: SideTable<TaskId, u32> = SideTable.new(),
   pub readonly producers: SideTable<CounterId, List<TaskId>> = SideTable.new(),
 }
@@ -40,20 +68,25 @@ pub fn Code.add_counter(edit self) -> CounterId {
 
 // The whole script is checked first, so one that's refused leaves nothing behind.
 pub fn Code.add_task(edit self, script: [Step]) -> TaskId fails ScriptError {
-  @check(script)
+  @check(script, is_in_repeat: false)
   task = TaskId(@starts.items.size)
   @starts.push(u32(@ops.size))
-  @compile(task, script)
+  var scope = Scope { task }
+  @compile(script, edit scope)
   @ops.push(:exit)
   task
 }
 
-fn Code.check(self, steps: [Step]) fails ScriptError {
+fn Code.check(self, steps: [Step], is_in_repeat: Bool) fails ScriptError {
   for step in steps {
     match step {
       :advance(counter, _) => @check_counter(counter)
       :wait_any([]) => fail :no_choices
-      :wait_all(goals) | :wait_any(goals) => for goal in goals { @check_counter(goal.counter) }
+      :wait_all(goals) | :wait_any(goals) => for goal in goals {
+        @check_counter(goal.counter)
+        if goal.base is :round and not is_in_repeat { fail :round_outside_repeat }
+      }
+      :repeat(_, body) => @check(body, is_in_repeat: true)
     }
   }
 }
@@ -62,21 +95,53 @@ fn Code.check_counter(self, counter: CounterId) fails ScriptError {
   if @producers.get(counter) is none { fail :unknown_counter(counter) }
 }
 
-fn Code.compile(edit self, task: TaskId, steps: [Step]) {
+// What a step can refer to.
+type Scope { task: TaskId, rounds: Register? = none }
+
+fn Scope.register_of(self, base: Base) -> Register? {
+  match base {
+    :zero => zero_register
+    :round => @rounds
+  }
+}
+
+fn Code.compile(edit self, steps: [Step], edit scope: Scope) {
   for step in steps {
     match step {
       :advance(counter, amount) => {
-        if @producers[counter].last() != task { @producers[counter].push(task) }
+        if @producers[counter].last() != scope.task { @producers[counter].push(scope.task) }
         @ops.push(:advance(counter, amount))
       }
-      :wait_all(goals) => @compile_wait(:all_of, goals)
-      :wait_any(goals) => @compile_wait(:any_of, goals)
+      :wait_all(goals) => @compile_wait(:all_of, goals, scope)
+      :wait_any(goals) => @compile_wait(:any_of, goals, scope)
+      :repeat(times, body) => @compile_repeat(times, body, edit scope)
     }
   }
 }
 
-fn Code.compile_wait(edit self, mode: Mode, goals: [Goal]) {
+fn Code.compile_wait(edit self, mode: Mode, goals: [Goal], scope: Scope) {
   first = u32(@goals.size)
-  @goals.extend(goals)
+  for goal in goals {
+    register = scope.register_of(goal.base) else panic("the script was checked")
+    @goals.push(BoundGoal { goal, register })
+  }
+
   @ops.push(:wait(WaitOp { mode, first, end: u32(@goals.size) }))
+}
+
+fn Code.compile_repeat(edit self, times: Count, body: [Step], edit scope: Scope) {
+  start = u32(@ops.size)
+  rounds = @add_register()
+  outer_rounds = replace(edit scope.rounds, rounds)
+  @compile(body, edit scope)
+  scope.rounds = outer_rounds
+
+  // A body that never runs was still compiled, since its advances make the task a producer.
+  if times == 0 { @ops.truncate(start) }
+  if @ops.size > start { @ops.push(:end_round(LoopOp { times, start, rounds })) }
+}
+
+fn Code.add_register(edit self) -> Register {
+  @register_count += 1
+  @register_count - 1
 }
