@@ -14,6 +14,7 @@ pub type TurnLength = scheduler.TurnLength
 
 pub type TaskId = kernel.TaskId
 pub type CounterId = kernel.CounterId
+pub type SequencerId = kernel.SequencerId
 pub type Threshold = kernel.Threshold
 
 pub type Step = script.Step
@@ -41,6 +42,12 @@ pub fn Plan.add_counter(edit self, name: Str) -> CounterId {
   @code.add_counter()
 }
 
+// Adds a sequencer, whose first ticket is 0.
+pub fn Plan.add_sequencer(edit self, name: Str) -> SequencerId {
+  @names.sequencers.push(name)
+  @code.add_sequencer()
+}
+
 // Adds a task, which exits at the end of its script, or as soon as one of its waits fails. A script
 // that's refused leaves the plan as it was.
 pub fn Plan.add_task(edit self, name: Str, steps: [Step]) -> ignorable TaskId fails ScriptError {
@@ -66,4 +73,15 @@ pub fn at(counter: CounterId, count: Int) -> Goal {
 // takes ten items at a time has a scale of 10, and one that may run two ahead has an offset of -2.
 pub fn at_round(counter: CounterId, offset: Int = 0, scale: Int = 1) -> Goal {
   Goal { counter, base: :round, scale, offset }
+}
+
+// The goal that a counter is at least `ticket * scale + offset`, for the latest ticket that the
+// task took from a sequencer.
+pub fn at_ticket(
+  counter: CounterId,
+  sequencer: SequencerId,
+  offset: Int = 0,
+  scale: Int = 1,
+) -> Goal {
+  Goal { counter, base: :ticket(sequencer), scale, offset }
 }

@@ -1,11 +1,12 @@
 // What happened in a run of a plan.
 
-import ./kernel { Count, CounterId, Mode, TaskId, Threshold, Verdict }
+import ./kernel { Count, CounterId, Mode, SequencerId, TaskId, Threshold, Verdict }
 
 pub data Event { task: TaskId, action: Action }
 
 pub type Action =
   | advanced(CounterId, Count)  // The count is the counter's new value.
+  | took_ticket(SequencerId, Count)
   | waited(Mode, List<Threshold>, Verdict)
   | woke         // The latest advance in the schedule completed the task's wait.
   | wait_failed  // The latest exit in the schedule put the task's wait out of reach.
@@ -17,6 +18,7 @@ pub type Outcome = finished | failed | stuck
 pub data Names {
   tasks: SideTable<TaskId, Text> = SideTable.new(),
   counters: SideTable<CounterId, Text> = SideTable.new(),
+  sequencers: SideTable<SequencerId, Text> = SideTable.new(),
 }
 
 pub data Report {
@@ -36,6 +38,7 @@ pub fn Report.schedule_text(self) -> Text {
 fn Report.action_text(self, action: Action) -> Text {
   match action {
     :advanced(counter, value) => "advances {@names.counters[counter]} to {value}"
+    :took_ticket(sequencer, ticket) => "takes ticket {ticket} from {@names.sequencers[sequencer]}"
     :waited(mode, thresholds, verdict) => "{verb(verdict)} {@condition_text(mode, thresholds)}"
     :woke => "wakes"
     :wait_failed => "fails"

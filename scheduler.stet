@@ -1,8 +1,8 @@
 // Runs compiled scripts on a kernel, in turns, until no task can run.
 
-import ./kernel { Count, CounterId, Kernel, TaskId, Threshold }
+import ./kernel { Count, CounterId, Kernel, SequencerId, TaskId, Threshold }
 import ./report { Action, Event, Names, Outcome, Report }
-import ./script { Code, LoopOp, WaitOp }
+import ./script { Code, LoopOp, Register, WaitOp }
 
 pub type TurnLength = Int where it >= 1
 
@@ -47,6 +47,7 @@ fn Scheduler.new(code: Code, options: Options) -> Scheduler {
   var kernel = Kernel()
   tasks = code.starts.items.map(_ => kernel.add_task())
   for producers in code.producers.items { _ = kernel.add_counter(producers) }
+  for _ in 0..code.sequencer_count { _ = kernel.add_sequencer() }
   progress =
     SideTable<TaskId, Progress>.filled_by(code.starts.items, start => Progress { next_op: start })
   registers = List<Count>.filled(code.register_count, 0)
@@ -71,6 +72,7 @@ fn Scheduler.step(edit self, code: Code, task: TaskId) fails Overflow {
     @progress[task].next_op += 1
     match op {
       :advance(counter, amount) => return @advance(task, counter, amount)
+      :take_ticket(sequencer, register) => return @take_ticket(task, sequencer, register)
       :wait(wait) => return @wait(code, task, wait)
       :end_round(repeat) => @end_round(task, repeat)
       :exit => return @exit(task)
@@ -94,6 +96,12 @@ fn Scheduler.advance(edit self, task: TaskId, counter: CounterId, amount: Count)
     @record(waiter, :woke)
     @ready.push_back(waiter)
   }
+}
+
+fn Scheduler.take_ticket(edit self, task: TaskId, sequencer: SequencerId, register: Register) {
+  ticket = @kernel.take_ticket(sequencer)
+  @registers[register] = ticket
+  @record(task, :took_ticket(sequencer, ticket))
 }
 
 fn Scheduler.wait(edit self, code: Code, task: TaskId, wait: WaitOp) fails Overflow {

@@ -1,9 +1,10 @@
 // What a scripted task can do, and the flat code that scripts are compiled to.
 
-import ./kernel { Count, CounterId, Mode, TaskId, Threshold }
+import ./kernel { Count, CounterId, Mode, SequencerId, TaskId, Threshold }
 
 pub type Step =
   | advance(CounterId, Count)
+  | take_ticket(SequencerId)
   | wait_all(List<Goal>)
   | wait_any(List<Goal>)
   | repeat(Count, List<Step>)
@@ -13,21 +14,30 @@ pub data Goal { counter: CounterId, base: Base, scale: Int, offset: Int }
 
 // `round` counts the passes of the nearest `repeat`, from 1. Counters never start again, so nor
 // does an inner loop's round when an outer loop goes around.
-pub type Base = zero | round
+// `ticket` is the latest one that the task took from that sequencer.
+pub type Base = zero | round | ticket(SequencerId)
 
-pub type ScriptError = unknown_counter(CounterId) | no_choices | round_outside_repeat
+pub type ScriptError =
+  | unknown_counter(CounterId)
+  | unknown_sequencer(SequencerId)
+  | no_choices
+  | round_outside_repeat
+  | ticket_not_taken(SequencerId)
 
 ScriptError is Shown {
   fn text(self) -> Text {
     match self {
       :unknown_counter(counter) => "the plan has no counter {Int(counter)}"
+      :unknown_sequencer(sequencer) => "the plan has no sequencer {Int(sequencer)}"
       :no_choices => "a wait_any has no goals, so it could never be met"
       :round_outside_repeat => "a goal uses the round, but isn't inside a repeat"
+      :ticket_not_taken(sequencer) =>
+        "a goal uses a ticket from sequencer {Int(sequencer)} before one is taken"
     }
   }
 }
 
-// The number of a place where a run keeps a count. Each starts at 0.
+// The number of a place where a run keeps a ticket or a count of rounds. Each starts at 0.
 pub type Register = u32
 
 // Nothing writes to this one.
@@ -48,12 +58,18 @@ pub data WaitOp { mode: Mode, first: u32, end: u32 }
 // The end of a `repeat` whose body begins at `start`. Its register counts the finished rounds.
 pub data LoopOp { times: Count, start: u32, rounds: Register }
 
-pub type Op = advance(CounterId, Count) | wait(WaitOp) | end_round(LoopOp) | exit
+pub type Op =
+  | advance(CounterId, Count)
+  | take_ticket(SequencerId, Register)
+  | wait(WaitOp)
+  | end_round(LoopOp)
+  | exit
 
 // Every task's script, end to end. Each ends with `exit`.
 pub type Code {
   pub readonly ops: List<Op> = [],
   pub readonly goals: List<BoundGoal> = [],
+  pub readonly sequencer_count: u32 = 0,
   pub readonly register_count: u32 = 1,
   pub readonly starts: SideTable<TaskId, u32> = SideTable.new(),
   pub readonly producers: SideTable<CounterId, List<TaskId>> = SideTable.new(),
@@ -66,9 +82,15 @@ pub fn Code.add_counter(edit self) -> CounterId {
   CounterId(@producers.items.size - 1)
 }
 
+pub fn Code.add_sequencer(edit self) -> SequencerId {
+  @sequencer_count += 1
+  SequencerId(@sequencer_count - 1)
+}
+
 // The whole script is checked first, so one that's refused leaves nothing behind.
 pub fn Code.add_task(edit self, script: [Step]) -> TaskId fails ScriptError {
-  @check(script, is_in_repeat: false)
+  var tickets = Set<SequencerId>()
+  @check(script, edit tickets, is_in_repeat: false)
   task = TaskId(@starts.items.size)
   @starts.push(u32(@ops.size))
   var scope = Scope { task }
@@ -77,16 +99,29 @@ pub fn Code.add_task(edit self, script: [Step]) -> TaskId fails ScriptError {
   task
 }
 
-fn Code.check(self, steps: [Step], is_in_repeat: Bool) fails ScriptError {
+fn Code.check(self, steps: [Step], edit tickets: Set<SequencerId>, is_in_repeat: Bool)
+    fails ScriptError {
   for step in steps {
     match step {
       :advance(counter, _) => @check_counter(counter)
+      :take_ticket(sequencer) => {
+        if Int(sequencer) >= @sequencer_count { fail :unknown_sequencer(sequencer) }
+        tickets.add(sequencer)
+      }
       :wait_any([]) => fail :no_choices
       :wait_all(goals) | :wait_any(goals) => for goal in goals {
         @check_counter(goal.counter)
         if goal.base is :round and not is_in_repeat { fail :round_outside_repeat }
+        if goal.base is :ticket(source) and not tickets.has(source) {
+          fail :ticket_not_taken(source)
+        }
       }
-      :repeat(_, body) => @check(body, is_in_repeat: true)
+      :repeat(0, body) => {
+        // The steps after it can't use the tickets of a loop that never runs.
+        var inner_tickets = copy tickets
+        @check(body, edit inner_tickets, is_in_repeat: true)
+      }
+      :repeat(_, body) => @check(body, edit tickets, is_in_repeat: true)
     }
   }
 }
@@ -96,12 +131,13 @@ fn Code.check_counter(self, counter: CounterId) fails ScriptError {
 }
 
 // What a step can refer to.
-type Scope { task: TaskId, rounds: Register? = none }
+type Scope { task: TaskId, rounds: Register? = none, tickets: Map<SequencerId, Register> = Map() }
 
 fn Scope.register_of(self, base: Base) -> Register? {
   match base {
     :zero => zero_register
     :round => @rounds
+    :ticket(sequencer) => @tickets.get(sequencer)
   }
 }
 
@@ -111,6 +147,10 @@ fn Code.compile(edit self, steps: [Step], edit scope: Scope) {
       :advance(counter, amount) => {
         if @producers[counter].last() != scope.task { @producers[counter].push(scope.task) }
         @ops.push(:advance(counter, amount))
+      }
+      :take_ticket(sequencer) => {
+        register = scope.tickets.get_or_insert_by(sequencer, () => @add_register())
+        @ops.push(:take_ticket(sequencer, register))
       }
       :wait_all(goals) => @compile_wait(:all_of, goals, scope)
       :wait_any(goals) => @compile_wait(:any_of, goals, scope)
