@@ -18,3 +18,7 @@ SPEC.md leaves these open. Each has the answer that was chosen.
 - A task can be in a circular wait by itself, if it's the last live producer of what it waits for.
 - No order is promised among the waits that one exit fails, but the same calls always give the same order.
 - `exit` may end a task that's waiting, which is how a caller breaks a circular wait.
+- A report explains the last wait of each failed or stuck task, and in it, every threshold that's unmet when the run ends. A `wait_any` that succeeded gets no explanation for its other goals.
+- A report names the circular waits that are left when the run ends, and not one that a failed wait broke earlier.
+- An `advance` inside a `repeat` of 0 still makes its task a producer.
+- Names are only labels, and needn't be unique.

@@ -30,6 +30,8 @@ pub type Names = report.Names
 pub type Event = report.Event
 pub type Action = report.Action
 pub type Outcome = report.Outcome
+pub type Shortfall = report.Shortfall
+pub type Unreached = report.Unreached
 
 // Tasks, their scripts and what they share. The names are only used in a report's text.
 pub type Plan { code: script.Code, names: Names }

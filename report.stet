@@ -1,5 +1,6 @@
 // What happened in a run of a plan.
 
+import ./diagnosis { CircularWait, Stall }
 import ./kernel { Count, CounterId, Mode, SequencerId, TaskId, Threshold, Verdict }
 
 pub data Event { task: TaskId, action: Action }
@@ -15,6 +16,19 @@ pub type Action =
 // A task has `failed` if it exited because a wait failed, and is `stuck` if it's still waiting.
 pub type Outcome = finished | failed | stuck
 
+// A counter that never reached what some failed or stuck tasks were waiting for, and why.
+pub data Shortfall {
+  counter: CounterId,
+  cause: Stall,
+
+  // What the counter would reach if every script ran to its end. No schedule reaches a higher
+  // count.
+  scripted_total: Count,
+  unreached: List<Unreached>,
+}
+
+pub data Unreached { task: TaskId, count: Int }
+
 pub data Names {
   tasks: SideTable<TaskId, Text> = SideTable.new(),
   counters: SideTable<CounterId, Text> = SideTable.new(),
@@ -26,6 +40,8 @@ pub data Report {
   schedule: List<Event>,
   outcomes: SideTable<TaskId, Outcome>,
   values: SideTable<CounterId, Count>,
+  shortfalls: List<Shortfall>,  // In the order that their counters were added.
+  circular_waits: List<CircularWait>,
 }
 
 pub fn Report.all_finished(self) -> Bool { @outcomes.items.all(outcome => outcome == :finished) }
@@ -62,4 +78,58 @@ fn Report.condition_text(self, mode: Mode, thresholds: [Threshold]) -> Text {
 
 fn Report.threshold_text(self, threshold: Threshold) -> Text {
   "{@names.counters[threshold.counter]} >= {threshold.count}"
+}
+
+// Explains each count that couldn't be reached, and names each circular wait. It's empty if every
+// task finished.
+pub fn Report.explanation(self) -> Text {
+  lines = @shortfalls.flat_map(each => @shortfall_lines(each))
+    + @circular_waits.flat_map(each => @circular_wait_lines(each))
+  lines.join("\n")
+}
+
+fn Report.shortfall_lines(self, shortfall: Shortfall) -> List<Text> {
+  counter = shortfall.counter
+  var lines: List<Text> = [
+    "{@names.counters[counter]} stopped at {@values[counter]}, because {@cause_text(shortfall.cause)}",
+  ]
+  for wanted in shortfall.unreached {
+    var line = "  {@task_with_outcome(wanted.task)} needed {wanted.count}"
+    if wanted.count > shortfall.scripted_total and shortfall.cause is not :no_producer {
+      line.add(", but the scripts only add up to {shortfall.scripted_total}")
+    }
+
+    lines.push(line)
+  }
+
+  lines
+}
+
+fn Report.cause_text(self, cause: Stall) -> Text {
+  match cause {
+    :no_producer => "no task advances it"
+    :producers_exited(tasks) =>
+      "its producers have all exited: {tasks.map(task => @task_with_outcome(task)).join(", ")}"
+    :producers_waiting(tasks) => "its remaining producers are stuck: {@task_list(tasks)}"
+  }
+}
+
+fn Report.circular_wait_lines(self, circle: CircularWait) -> List<Text> {
+  var lines: List<Text> = ["circular wait: {@task_list(circle.tasks)}"]
+  for i, need in circle.cycle {
+    next = @names.tasks[circle.cycle[(i + 1) % circle.cycle.size].task]
+    lines.push(
+      "  {@names.tasks[need.task]} waits for {@threshold_text(need.threshold)} from {next}"
+    )
+  }
+
+  lines
+}
+
+fn Report.task_list(self, tasks: [TaskId]) -> Text {
+  tasks.map(task => @names.tasks[task]).join(", ")
+}
+
+fn Report.task_with_outcome(self, task: TaskId) -> Text {
+  "{@names.tasks[task]} ({@outcomes[task].name})"
 }

@@ -1,7 +1,8 @@
 // Runs compiled scripts on a kernel, in turns, until no task can run.
 
+import ./diagnosis
 import ./kernel { Count, CounterId, Kernel, SequencerId, TaskId, Threshold }
-import ./report { Action, Event, Names, Outcome, Report }
+import ./report { Action, Event, Names, Outcome, Report, Shortfall, Unreached }
 import ./script { Code, LoopOp, Register, WaitOp }
 
 pub type TurnLength = Int where it >= 1
@@ -40,13 +41,13 @@ type Scheduler {
 pub fn run(code: Code, names: Names, options: Options) -> Report fails Overflow {
   var scheduler = Scheduler(code, options)
   while scheduler.ready.pop_front() is some(task) { scheduler.give_turn(code, task) }
-  scheduler.into_report(names)
+  scheduler.into_report(code, names)
 }
 
 fn Scheduler.new(code: Code, options: Options) -> Scheduler {
   var kernel = Kernel()
   tasks = code.starts.items.map(_ => kernel.add_task())
-  for producers in code.producers.items { _ = kernel.add_counter(producers) }
+  for supply in code.supplies.items { _ = kernel.add_counter(supply.producers) }
   for _ in 0..code.sequencer_count { _ = kernel.add_sequencer() }
   progress =
     SideTable<TaskId, Progress>.filled_by(code.starts.items, start => Progress { next_op: start })
@@ -140,13 +141,44 @@ fn Scheduler.outcome(self, task: TaskId) -> Outcome {
   }
 }
 
-fn Scheduler.into_report(take self, names: Names) -> Report {
+// The thresholds that were never met, of the wait that a task failed at or is stuck in. The task
+// has taken no step of its script since, so its registers are as they were then.
+fn Scheduler.unmet_thresholds(self, code: Code, task: TaskId) -> List<Threshold> {
+  if @outcome(task) is :finished { return [] }
+  :wait(wait) = code.ops[@progress[task].next_op - 1] else panic("only a wait stops a task early")
+  code.goals[wait.first..wait.end]
+    .map(bound => bound.threshold(@registers) else panic("it fitted when the wait began"))
+    .filter(threshold => not @kernel.is_met(threshold))
+}
+
+fn Scheduler.shortfalls(self, code: Code) -> List<Shortfall> {
+  var by_counter = Map<CounterId, List<Unreached>>()
+  for i in 0..@kernel.task_count() {
+    task = TaskId(i)
+    for threshold in @unmet_thresholds(code, task) {
+      by_counter.get_or_insert(threshold.counter, [])
+        .push(Unreached { task, count: threshold.count })
+    }
+  }
+
+  var shortfalls = by_counter.map((counter, unreached) => {
+    cause = diagnosis.stall(@kernel, counter) else panic("no task is running after a run")
+    Shortfall { counter, cause, scripted_total: code.supplies[counter].total, unreached }
+  })
+
+  shortfalls.sort_by_int(shortfall => Int(shortfall.counter))
+  shortfalls
+}
+
+fn Scheduler.into_report(take self, code: Code, names: Names) -> Report {
   outcomes = List.filled_by(@kernel.task_count(), i => @outcome(TaskId(i)))
   values: List<Count> = List.filled_by(@kernel.counter_count(), i => @kernel.value(CounterId(i)))
   Report {
     names,
     outcomes: SideTable { items: outcomes },
     values: SideTable { items: values },
-    schedule: @schedule,
+    shortfalls: @shortfalls(code),
+    circular_waits: diagnosis.circular_waits(@kernel),
+    schedule: take @schedule,
   }
 }

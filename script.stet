@@ -65,6 +65,10 @@ pub type Op =
   | end_round(LoopOp)
   | exit
 
+// The tasks whose scripts advance a counter, and its value if they all run to their ends. Like the
+// counter itself, `total` can't pass the largest Int.
+pub data Supply { producers: List<TaskId> = [], total: Count = 0 }
+
 // Every task's script, end to end. Each ends with `exit`.
 pub type Code {
   pub readonly ops: List<Op> = [],
@@ -72,14 +76,14 @@ pub type Code {
   pub readonly sequencer_count: u32 = 0,
   pub readonly register_count: u32 = 1,
   pub readonly starts: SideTable<TaskId, u32> = SideTable.new(),
-  pub readonly producers: SideTable<CounterId, List<TaskId>> = SideTable.new(),
+  pub readonly supplies: SideTable<CounterId, Supply> = SideTable.new(),
 }
 
 pub fn Code.new() -> Code { Code {} }
 
 pub fn Code.add_counter(edit self) -> CounterId {
-  @producers.push([])
-  CounterId(@producers.items.size - 1)
+  @supplies.push(Supply {})
+  CounterId(@supplies.items.size - 1)
 }
 
 pub fn Code.add_sequencer(edit self) -> SequencerId {
@@ -127,11 +131,16 @@ fn Code.check(self, steps: [Step], edit tickets: Set<SequencerId>, is_in_repeat:
 }
 
 fn Code.check_counter(self, counter: CounterId) fails ScriptError {
-  if @producers.get(counter) is none { fail :unknown_counter(counter) }
+  if @supplies.get(counter) is none { fail :unknown_counter(counter) }
 }
 
 // What a step can refer to.
-type Scope { task: TaskId, rounds: Register? = none, tickets: Map<SequencerId, Register> = Map() }
+type Scope {
+  task: TaskId,
+  rounds: Register? = none,
+  passes: Count = 1,  // How many times the step runs in all, up to the largest Int.
+  tickets: Map<SequencerId, Register> = Map(),
+}
 
 fn Scope.register_of(self, base: Base) -> Register? {
   match base {
@@ -145,7 +154,9 @@ fn Code.compile(edit self, steps: [Step], edit scope: Scope) {
   for step in steps {
     match step {
       :advance(counter, amount) => {
-        if @producers[counter].last() != scope.task { @producers[counter].push(scope.task) }
+        edit supply = @supplies[counter]
+        if supply.producers.last() != scope.task { supply.producers.push(scope.task) }
+        supply.total = supply.total.saturating_add(amount.saturating_mul(scope.passes))
         @ops.push(:advance(counter, amount))
       }
       :take_ticket(sequencer) => {
@@ -173,8 +184,10 @@ fn Code.compile_repeat(edit self, times: Count, body: [Step], edit scope: Scope)
   start = u32(@ops.size)
   rounds = @add_register()
   outer_rounds = replace(edit scope.rounds, rounds)
+  outer_passes = replace(edit scope.passes, scope.passes.saturating_mul(times))
   @compile(body, edit scope)
   scope.rounds = outer_rounds
+  scope.passes = outer_passes
 
   // A body that never runs was still compiled, since its advances make the task a producer.
   if times == 0 { @ops.truncate(start) }

@@ -1,0 +1,81 @@
+import eventcount { Plan, Step, at, at_round, at_ticket }
+
+test "a short first stage is told apart from the stages that it starves" {
+  var plan = Plan()
+  parsed = plan.add_counter("parsed")
+  stored = plan.add_counter("stored")
+  plan.add_task("index", [:wait_all([at(parsed, 49), at(stored, 50)])])
+  plan.add_task("parse", [:repeat(7, [:repeat(3, [:advance(parsed, 2)]), :advance(parsed, 1)])])
+  plan.add_task("store", [:repeat(50, [:wait_all([at_round(parsed)]), :advance(stored, 1)])])
+  expect plan.run().explanation() == """
+    parsed stopped at 49, because its producers have all exited: parse (finished)
+      store (failed) needed 50, but the scripts only add up to 49
+    stored stopped at 49, because its producers have all exited: store (failed)
+      index (failed) needed 50
+    """
+}
+
+test "each choice of a failed wait_any is explained" {
+  var plan = Plan()
+  orphan = plan.add_counter("orphan")
+  empty = plan.add_counter("empty")
+  plan.add_task("a", [:wait_any([at(orphan, 1), at(empty, 2)])])
+  plan.add_task("b", [:repeat(0, [:advance(empty, 5)])])
+  expect plan.run().explanation() == """
+    orphan stopped at 0, because no task advances it
+      a (failed) needed 1
+    empty stopped at 0, because its producers have all exited: b (finished)
+      a (failed) needed 2, but the scripts only add up to 0
+    """
+}
+
+test "a circular wait is named, and a bystander is only explained" {
+  var plan = Plan()
+  eggs = plan.add_counter("eggs")
+  hens = plan.add_counter("hens")
+  plan.add_task("cook", [:wait_all([at(eggs, 2)])])
+  plan.add_task("lay", [:wait_all([at(hens, 1)]), :advance(eggs, 1)])
+  plan.add_task("hatch", [:wait_all([at(eggs, 1)]), :advance(hens, 1)])
+  expect plan.run().explanation() == """
+    eggs stopped at 0, because its remaining producers are stuck: lay
+      cook (stuck) needed 2, but the scripts only add up to 1
+      hatch (stuck) needed 1
+    hens stopped at 0, because its remaining producers are stuck: hatch
+      lay (stuck) needed 1
+    circular wait: lay, hatch
+      lay waits for hens >= 1 from hatch
+      hatch waits for eggs >= 1 from lay
+    """
+}
+
+test "a task that walks off with its ticket leaves the next one waiting for itself" {
+  var plan = Plan()
+  door = plan.add_sequencer("door")
+  left = plan.add_counter("left")
+  plan.add_task("rude", [:take_ticket(door)])
+  plan.add_task("polite", [
+    :take_ticket(door),
+    :wait_all([at_ticket(left, door)]),
+    :advance(left, 1),
+  ])
+  expect plan.run().explanation() == """
+    left stopped at 0, because its remaining producers are stuck: polite
+      polite (stuck) needed 1
+    circular wait: polite
+      polite waits for left >= 1 from polite
+    """
+}
+
+test "a stage with no end of its own runs until its input closes" {
+  var plan = Plan()
+  made = plan.add_counter("made")
+  bytes = plan.add_counter("bytes")
+  plan.add_task("make", [:advance(made, 3)])
+  plan.add_task("send", [
+    :repeat(Int.max_value(), [:wait_all([at_round(made)]), :advance(bytes, 512)]),
+  ])
+  plan.add_task("bill", [:wait_all([at(bytes, Int.max_value())])])
+  run = plan.run()
+  expect run.values[bytes] == 3 * 512
+  expect run.shortfalls.map(each => each.scripted_total) == [3, Int.max_value()]
+}
