@@ -1,0 +1,230 @@
+// Runs random plans, and follows each schedule on the model, with the scripts' loops written out.
+import eventcount {
+  Action, Base, CounterId, Event, Goal, Options, Outcome, Plan, Report, SequencerId, Step, TaskId,
+  Threshold,
+}
+import random { Rng }
+import ../diagnosis { Stall }
+import ../kernel { Mode }
+import ./model { Model, Wait }
+
+const counter_count = 3
+const sequencer_count = 2
+
+fn random_goals(edit rng: Rng, is_in_repeat: Bool) -> List<Goal> {
+  size = 1 + rng.below(2)
+  List.filled_by(size, _ => {
+    base: Base = match rng.below(4) {
+      0 => :ticket(SequencerId(rng.below(sequencer_count)))
+      1 | 2 if is_in_repeat => :round
+      else => :zero
+    }
+
+    Goal {
+      counter: CounterId(rng.below(counter_count)),
+      base,
+      scale: rng.below(3),
+      offset: rng.below(6) - 2,
+    }
+  })
+}
+
+fn random_steps(edit rng: Rng, depth: Int) -> List<Step> {
+  var steps = List<Step>()
+  for _ in 0..rng.below(5) {
+    steps.push(match rng.below(9) {
+      0 => :take_ticket(SequencerId(rng.below(sequencer_count)))
+      1 => :wait_all(random_goals(edit rng, depth > 0))
+      2 => :wait_any(random_goals(edit rng, depth > 0))
+      3 | 4 if depth < 2 => :repeat(rng.below(4), random_steps(edit rng, depth + 1))
+      else => :advance(CounterId(rng.below(counter_count)), rng.below(3))
+    })
+  }
+
+  steps
+}
+
+// Writes a script out with no loops.
+fn unrolled(script: [Step]) -> List<Step> {
+  var rounds = Map<Text, Int>()
+  unroll(script, "", edit rounds)
+}
+
+// `rounds` counts each loop's passes, by its path in the script.
+fn unroll(steps: [Step], path: Str, edit rounds: Map<Text, Int>) -> List<Step> {
+  round = rounds.get(path) else 0
+  var flat = List<Step>()
+  for i, step in steps {
+    match step {
+      :repeat(times, body) => for _ in 0..times {
+        rounds.increment("{path}/{i}")
+        flat.append(unroll(body, "{path}/{i}", edit rounds))
+      }
+      :wait_all(goals) => flat.push(:wait_all(goals.map(goal => in_round(goal, round))))
+      :wait_any(goals) => flat.push(:wait_any(goals.map(goal => in_round(goal, round))))
+      :advance(_, _) | :take_ticket(_) => flat.push(step)
+    }
+  }
+
+  flat
+}
+
+fn in_round(goal: Goal, round: Int) -> Goal {
+  if goal.base is not :round { return goal }
+  Goal { ..goal, base: :zero, offset: round * goal.scale + goal.offset }
+}
+
+data Actor {
+  steps: Deque<Step>,
+  tickets: [Int; sequencer_count] = [0; sequencer_count],
+  last_wait: List<Threshold> = [],
+  has_failed: Bool = false,
+}
+
+data Replay {
+  events: Deque<Event>,
+  actors: List<Actor>,
+  ready: Deque<TaskId>,
+  model: Model = Model {},
+  next_tickets: [Int; sequencer_count] = [0; sequencer_count],
+}
+
+fn Replay.expect_next(edit self, task: TaskId, action: Action) {
+  expect @events.pop_front() == Event { task, action }
+}
+
+fn Replay.step(edit self, task: TaskId) {
+  if @actors[Int(task)].has_failed { return @exit(task) }
+  step = @actors[Int(task)].steps.pop_front() else return @exit(task)
+  match step {
+    :advance(counter, amount) => {
+      woken = @model.advance(counter, amount)
+      @expect_next(task, :advanced(counter, @model.values[Int(counter)]))
+      for waiter in woken {
+        @expect_next(waiter, :woke)
+        @ready.push_back(waiter)
+      }
+    }
+    :take_ticket(sequencer) => {
+      ticket = @next_tickets[Int(sequencer)]
+      @next_tickets[Int(sequencer)] += 1
+      @actors[Int(task)].tickets[Int(sequencer)] = ticket
+      @expect_next(task, :took_ticket(sequencer, ticket))
+    }
+    :wait_all(goals) => @wait(task, :all_of, goals)
+    :wait_any(goals) => @wait(task, :any_of, goals)
+    :repeat(_, _) => panic("loops were written out")
+  }
+}
+
+fn Replay.wait(edit self, task: TaskId, mode: Mode, goals: [Goal]) {
+  edit actor = @actors[Int(task)]
+  thresholds = goals.map(goal => {
+    base = if goal.base is :ticket(sequencer) { actor.tickets[Int(sequencer)] } else { 0 }
+    Threshold { counter: goal.counter, count: base * goal.scale + goal.offset }
+  })
+
+  verdict = @model.wait(Wait { task, mode, thresholds })
+  actor.last_wait = thresholds
+  actor.has_failed = verdict == :failed
+  @expect_next(task, :waited(mode, thresholds, verdict))
+}
+
+// The model says who fails, and the schedule says in what order.
+fn Replay.exit(edit self, task: TaskId) {
+  var failed = Set.of(@model.exit(task))
+  @expect_next(task, :exited)
+  while not failed.is_empty() {
+    event = @events.pop_front() else panic("the schedule ends early")
+    expect event.action == :wait_failed and failed.swap_remove(event.task)
+    @actors[Int(event.task)].has_failed = true
+    @ready.push_back(event.task)
+  }
+}
+
+fn total(script: [Step], counter: CounterId) -> Int {
+  unrolled(script)
+    .sum(step => if step is :advance(target, amount) and target == counter { amount } else { 0 })
+}
+
+// This looks at the script as it's written, since a loop that never runs still makes a producer.
+fn has_advance(steps: [Step], counter: CounterId) -> Bool {
+  steps.any(step => match step {
+    :advance(target, _) => target == counter
+    :repeat(_, body) => has_advance(body, counter)
+    else => false
+  })
+}
+
+fn replayed(scripts: [List<Step>], schedule: [Event], steps_per_turn: Int) -> Replay {
+  tasks = List.filled_by(scripts.size, i => TaskId(i))
+  actors = scripts.map(steps => Actor { steps: Deque.of(unrolled(steps)) })
+  var replay = Replay { events: Deque.of(schedule), actors, ready: Deque.of(tasks) }
+  for i in 0..counter_count {
+    replay.model.add_counter(tasks.filter(task => has_advance(scripts[Int(task)], CounterId(i))))
+  }
+
+  while replay.ready.pop_front() is some(task) {
+    for _ in 0..steps_per_turn {
+      if replay.model.status(task) is :running { replay.step(task) }
+    }
+
+    if replay.model.status(task) is :running { replay.ready.push_back(task) }
+  }
+
+  expect replay.events.is_empty()
+  replay
+}
+
+fn Replay.outcome(self, task: TaskId) -> Outcome {
+  if @actors[Int(task)].has_failed { return :failed }
+  if @model.exited.has(task) { :finished } else { :stuck }
+}
+
+fn Replay.cause(self, counter: CounterId) -> Stall {
+  producers = @model.producers[Int(counter)]
+  live = @model.live_producers(counter)
+  if live.size > 0 { return :producers_waiting(live) }
+  if producers.size > 0 { :producers_exited(producers) } else { :no_producer }
+}
+
+fn Replay.expect_explained(self, run: Report) {
+  for i, actor in @actors {
+    task = TaskId(i)
+    unmet = actor.last_wait.filter(each => not @model.is_met(each))
+    explained = run.shortfalls.flat_map(shortfall => {
+      own = shortfall.unreached.filter(each => each.task == task)
+      own.map(each => Threshold { counter: shortfall.counter, count: each.count })
+    })
+
+    expect run.outcomes[task] == @outcome(task)
+    expect explained.is_empty() == (@outcome(task) is :finished)
+    expect explained.is_empty() or explained == unmet.sorted_by(each => Int(each.counter))
+  }
+
+  expect run.shortfalls.all(shortfall => shortfall.cause == @cause(shortfall.counter))
+  expect run.circular_waits.is_empty() == @model.waits.is_empty()
+  expect run.explanation().is_empty() == run.all_finished()
+}
+
+test "a run follows its scripts, and explains every task that doesn't finish" (seed: u64) {
+  var rng = random.new(seed), plan = Plan(), scripts = List<List<Step>>()
+  for i in 0..counter_count { _ = plan.add_counter("counter {i}") }
+  opening =
+    List.filled_by(sequencer_count, i => Step.take_ticket(plan.add_sequencer("sequencer {i}")))
+  for i in 0..1 + rng.below(6) {
+    steps = opening + random_steps(edit rng, depth: 0)
+    plan.add_task("task {i}", steps)
+    scripts.push(steps)
+  }
+
+  for steps_per_turn in [1, 2, 7] {
+    run = plan.run(Options { steps_per_turn })
+    replay = replayed(scripts, run.schedule, steps_per_turn)
+    replay.expect_explained(run)
+    expect run.values.items == replay.model.values
+    for shortfall in run.shortfalls {
+      expect shortfall.scripted_total == scripts.sum(script => total(script, shortfall.counter))
+    }
+  }
+}
