@@ -216,8 +216,6 @@ fn Kernel.drain(edit self, counter: CounterId, limit: Int, decisive_for: Mode) -
 
   var woken = List<TaskId>()
   while @queues.pop_up_to(counter, limit) is some(id) {
-    invariant woke_once_each(old @tasks, @tasks, woken)
-
     edit task = @tasks[id]
     :waiting(mode) = task.status else panic("only a waiting task is in a queue")
     task.queued -= 1

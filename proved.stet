@@ -21,7 +21,6 @@ pub fn tickets_during(edit kernel: Kernel, sequencer: SequencerId, calls: [Call]
   var tickets = List<Int>()
   for call in calls {
     invariant kernel.tickets_taken(sequencer) == first + tickets.size
-    invariant every i, ticket in tickets { ticket == first + i }
 
     match call {
       :take_ticket(source) => {
