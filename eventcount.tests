@@ -47,6 +47,17 @@ test "the options set a turn's length, and whether there's a schedule" {
   expect quiet.schedule.is_empty() and quiet.values[made] == 4
 }
 
+test "a failed wait ends its task, with or without a schedule" {
+  var plan = Plan()
+  made = plan.add_counter("made")
+  used = plan.add_counter("used")
+  plan.add_task("fails later", [:wait_all([at(made, 2)]), :advance(used, 1)])
+  plan.add_task("make", [:advance(made, 1)])
+  plan.add_task("fails at once", [:wait_all([]), :wait_all([at(made, 2)]), :advance(used, 1)])
+  run = plan.run(Options { keeps_schedule: each(true, false) })
+  expect run.outcomes.items == [:failed, :finished, :failed] and run.values.items == [1, 0]
+}
+
 test "a script that can't be run is refused" {
   var plan = Plan()
   expect plan.add_task("a", [:advance(CounterId(0), 1)]) fails :unknown_counter(_)

@@ -207,7 +207,7 @@ fn Replay.expect_explained(self, run: Report) {
   expect run.explanation().is_empty() == run.all_finished()
 }
 
-test "a run follows its scripts, and explains every task that doesn't finish" (seed: u64) {
+fn random_plan(seed: u64) -> (Plan, List<List<Step>>) {
   var rng = random.new(seed), plan = Plan(), scripts = List<List<Step>>()
   for i in 0..counter_count { _ = plan.add_counter("counter {i}") }
   opening =
@@ -218,6 +218,11 @@ test "a run follows its scripts, and explains every task that doesn't finish" (s
     scripts.push(steps)
   }
 
+  (plan, scripts)
+}
+
+test "a run follows its scripts, and explains every task that doesn't finish" (seed: u64) {
+  (plan, scripts) = random_plan(seed)
   for steps_per_turn in [1, 2, 7] {
     run = plan.run(Options { steps_per_turn })
     replay = replayed(scripts, run.schedule, steps_per_turn)
@@ -226,5 +231,14 @@ test "a run follows its scripts, and explains every task that doesn't finish" (s
     for shortfall in run.shortfalls {
       expect shortfall.scripted_total == scripts.sum(script => total(script, shortfall.counter))
     }
+  }
+}
+
+test "a run without a schedule reports all the rest just the same" (seed: u64) {
+  (plan, _) = random_plan(seed)
+  for steps_per_turn in [1, 2, 7] {
+    kept = plan.run(Options { steps_per_turn })
+    quiet = plan.run(Options { steps_per_turn, keeps_schedule: false })
+    expect quiet == Report { ..kept, schedule: [] }
   }
 }
