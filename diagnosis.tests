@@ -1,19 +1,38 @@
 import random
 import ./kernel { Mode }
+import ./tests/model { Model, Wait }
 
-// Tasks and counters by number. Each task waits for its counters to reach 1, or runs if it has
-// none.
+// Tasks and counters by number. Each task waits for its counters, or runs if it has none.
 data Tangle { producers: List<List<Int>>, waits: List<(Mode, List<Int>)> }
+
+// No two counts are the same, so one can't be mistaken for another.
+fn Tangle.wait_of(self, task: Int) -> Wait {
+  (mode, counters) = @waits[task]
+  thresholds = List.filled_by(counters.size, i => Threshold {
+    counter: CounterId(counters[i]),
+    count: 10 * (task + 1) + i,
+  })
+
+  Wait { task: TaskId(task), mode, thresholds }
+}
 
 fn Tangle.kernel(self) -> Kernel {
   var kernel = Kernel()
   tasks = @waits.map(_ => kernel.add_task())
-  counters = @producers.map(numbers => kernel.add_counter(numbers.map(n => tasks[n])))
-  for i, (mode, numbers) in @waits {
-    _ = kernel.wait(tasks[i], mode, numbers.map(n => Threshold { counter: counters[n], count: 1 }))
+  for numbers in @producers { _ = kernel.add_counter(numbers.map(n => tasks[n])) }
+  for i in 0..@waits.size {
+    wait = @wait_of(i)
+    _ = kernel.wait(wait.task, wait.mode, wait.thresholds)
   }
 
   kernel
+}
+
+fn Tangle.model(self) -> Model {
+  var model = Model {}
+  for numbers in @producers { model.add_counter(numbers.map(n => TaskId(n))) }
+  for i in 0..@waits.size { _ = model.wait(@wait_of(i)) }
+  model
 }
 
 fn Tangle.groups(self) -> List<List<Int>> {
@@ -67,34 +86,6 @@ test "a stall says what became of the producers" {
   expect stall(kernel, CounterId(3)) is none
 }
 
-// The plain version tries the definition of a circular wait on every set of tasks.
-fn Tangle.groups_plainly(self) -> List<List<Int>> {
-  everyone = List.filled_by(@waits.size, task => task)
-  sets =
-    List.filled_by(1 << @waits.size, bits => everyone.filter(task => ((bits >> task) & 1) == 1))
-  circular = sets.filter(set => set.size > 0 and set.all(task => @is_held_by_all(task, set)))
-  circular
-    .filter(set => not circular.any(other => other != set and set.all(task => other.has(task))))
-    .sorted()
-}
-
-fn Tangle.is_held_by_all(self, task: Int, set: [Int]) -> Bool {
-  var reached = @holders(task, set)
-  for _ in set {
-    for next in reached.flat_map(other => @holders(other, set)) { reached.push_unique(next) }
-  }
-
-  set.all(other => reached.has(other))
-}
-
-// Who in the set would a task still be waiting for, if all the other tasks did all that they could?
-fn Tangle.holders(self, task: Int, set: [Int]) -> List<Int> {
-  (mode, counters) = @waits[task]
-  unmet = counters.filter(counter => @producers[counter].all(producer => set.has(producer)))
-  if mode == :any_of and unmet.size < counters.size { return [] }
-  unmet.flat_map(counter => @producers[counter])
-}
-
 fn some_numbers(edit rng: random.Rng, size: Int, below: Int) -> List<Int> {
   List.filled_by(size, _ => rng.below(below))
 }
@@ -119,16 +110,6 @@ test "the groups are those of the definition, and each cycle is real" (seed: u64
   var rng = random.new(seed)
   for _ in 0..10 {
     tangle = random_tangle(edit rng)
-    expect tangle.groups() == tangle.groups_plainly()
-
-    for found in circular_waits(tangle.kernel()) {
-      expect found.cycle.size > 0
-      for i, need in found.cycle {
-        counter = Int(need.threshold.counter)
-        next = found.cycle[(i + 1) % found.cycle.size].task
-        expect found.tasks.has(need.task) and tangle.waits[Int(need.task)].1.has(counter)
-        expect tangle.producers[counter].has(Int(next))
-      }
-    }
+    tangle.model().expect_circular_waits(circular_waits(tangle.kernel()))
   }
 }

@@ -48,6 +48,40 @@ test "a circular wait is named, and a bystander is only explained" {
     """
 }
 
+// In a circle of one or two, the next task is also the previous one.
+test "every circular wait is named, with each count and the task that would supply it" {
+  var plan = Plan()
+  ore = plan.add_counter("ore")
+  iron = plan.add_counter("iron")
+  picks = plan.add_counter("picks")
+  asked = plan.add_counter("asked")
+  told = plan.add_counter("told")
+  plan.add_task("mine", [:wait_all([at(picks, 1), at(picks, 2)]), :advance(ore, 9)])
+  plan.add_task("ask", [:wait_any([at(told, 5)]), :advance(asked, 9)])
+  plan.add_task("smelt", [:wait_all([at(ore, 3)]), :advance(iron, 9)])
+  plan.add_task("tell", [:wait_all([at(asked, 6)]), :advance(told, 9)])
+  plan.add_task("forge", [:advance(picks, 1), :wait_all([at(iron, 4)]), :advance(picks, 9)])
+  expect plan.run().explanation() == """
+    ore stopped at 0, because its remaining producers are stuck: mine
+      smelt (stuck) needed 3
+    iron stopped at 0, because its remaining producers are stuck: smelt
+      forge (stuck) needed 4
+    picks stopped at 1, because its remaining producers are stuck: forge
+      mine (stuck) needed 2
+    asked stopped at 0, because its remaining producers are stuck: ask
+      tell (stuck) needed 6
+    told stopped at 0, because its remaining producers are stuck: tell
+      ask (stuck) needed 5
+    circular wait: mine, smelt, forge
+      mine waits for picks >= 2 from forge
+      forge waits for iron >= 4 from smelt
+      smelt waits for ore >= 3 from mine
+    circular wait: ask, tell
+      ask waits for told >= 5 from tell
+      tell waits for asked >= 6 from ask
+    """
+}
+
 test "a task that walks off with its ticket leaves the next one waiting for itself" {
   var plan = Plan()
   door = plan.add_sequencer("door")

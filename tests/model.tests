@@ -1,5 +1,6 @@
 // A slow and obvious kernel, written from the spec's words. It has no queues: after each change, it
 // looks at every wait again. It shares only plain types with the real one.
+import ../diagnosis { CircularWait }
 import ../kernel { CounterId, Mode, Status, TaskId, Threshold, Verdict }
 
 pub data Wait { task: TaskId, mode: Mode, thresholds: List<Threshold> }
@@ -73,4 +74,54 @@ fn Model.end_waits(edit self, verdict: Verdict) -> List<TaskId> {
   ended = @waits.filter(wait => @verdict(wait) == verdict).map(wait => wait.task)
   @waits.retain(wait => not ended.has(wait.task))
   ended
+}
+
+// The groups are those of the definition, and each cycle is a loop of real waits within its group.
+pub fn Model.expect_circular_waits(self, found: [CircularWait]) {
+  expect found.map(circle => circle.tasks) == @circular_groups()
+  for circle in found {
+    expect circle.cycle.size > 0
+    for i, need in circle.cycle {
+      next = circle.cycle[(i + 1) % circle.cycle.size].task
+      producers = @live_producers(need.threshold.counter)
+      expect circle.tasks.has(need.task) and circle.cycle.count(each => each.task == need.task) == 1
+      expect @awaited(need.task).has(need.threshold)
+      expect producers.has(next) and producers.all(task => circle.tasks.has(task))
+    }
+  }
+}
+
+pub fn Model.awaited(self, task: TaskId) -> List<Threshold> {
+  asked = @waits.filter(wait => wait.task == task).flat_map(wait => wait.thresholds)
+  asked.filter(each => @is_undecided(each))
+}
+
+// Tries the definition of a circular wait on every set of waiting tasks.
+fn Model.circular_groups(self) -> List<List<TaskId>> {
+  waiting = @waits.map(wait => wait.task).sorted()
+  sets = List.filled_by(
+    1 << waiting.size,
+    bits => waiting.filter(task => ((bits >> waiting.count(other => other < task)) & 1) == 1),
+  )
+  circular = sets.filter(set => set.size > 0 and set.all(task => @is_held_by_all(task, set)))
+  circular
+    .filter(set => not circular.any(other => other != set and set.all(task => other.has(task))))
+    .sorted()
+}
+
+fn Model.is_held_by_all(self, task: TaskId, set: [TaskId]) -> Bool {
+  var reached = @holders(task, set)
+  for _ in set {
+    for next in reached.flat_map(other => @holders(other, set)) { reached.push_unique(next) }
+  }
+
+  set.all(other => reached.has(other))
+}
+
+// Who in the set would a task still be waiting for, if all the other tasks did all that they could?
+fn Model.holders(self, task: TaskId, set: [TaskId]) -> List<TaskId> {
+  awaited = @awaited(task)
+  unmet = awaited.filter(each => @live_producers(each.counter).all(producer => set.has(producer)))
+  if @status(task) is :waiting(:any_of) and unmet.size < awaited.size { return [] }
+  unmet.flat_map(each => @live_producers(each.counter))
 }

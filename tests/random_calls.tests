@@ -83,9 +83,8 @@ fn Pair.make_a_call(edit self) {
 fn Pair.expect_same_state(self) {
   for i in 0..@task_count {
     task = TaskId(i)
-    asked = @model.waits.filter(wait => wait.task == task).flat_map(wait => wait.thresholds)
     expect @kernel.status(task) == @model.status(task)
-    expect @kernel.awaited(task) == asked.filter(each => @model.is_undecided(each))
+    expect @kernel.awaited(task) == @model.awaited(task)
   }
 
   for i, value in @model.values {

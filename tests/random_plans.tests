@@ -204,6 +204,7 @@ fn Replay.expect_explained(self, run: Report) {
 
   expect run.shortfalls.all(shortfall => shortfall.cause == @cause(shortfall.counter))
   expect run.circular_waits.is_empty() == @model.waits.is_empty()
+  @model.expect_circular_waits(run.circular_waits)
   expect run.explanation().is_empty() == run.all_finished()
 }
 
