@@ -71,6 +71,22 @@ test "a script that can't be run is refused" {
   expect plan.run().outcomes.is_empty()
 }
 
+test "a script's error names the counter or the sequencer at fault" {
+  var plan = Plan()
+  made = plan.add_counter("made")
+  red = plan.add_sequencer("red")
+  blue = plan.add_sequencer("blue")
+  stray = CounterId(7)
+  (step, expected) = each(
+    (Step.advance(stray, 1), ScriptError.unknown_counter(stray)),
+    (Step.wait_any([at(made, 1), at(stray, 1)]), ScriptError.unknown_counter(stray)),
+    (Step.take_ticket(SequencerId(2)), ScriptError.unknown_sequencer(SequencerId(2))),
+    (Step.wait_all([at_ticket(made, blue)]), ScriptError.ticket_not_taken(blue)),
+  )
+  script: List<Step> = [:take_ticket(red), :repeat(each(0, 1), [step])]
+  expect plan.add_task("a", script) fails error and error == expected
+}
+
 test "a ring of three slots is never overrun or read too early" {
   var plan = Plan()
   written = plan.add_counter("written")
@@ -118,13 +134,45 @@ test "a loop with nothing to do takes no time" {
   expect plan.run().schedule_text() == "a exits"
 }
 
-test "a count that doesn't fit fails the run" {
+// The task and the counter have different numbers, and neither is the first or the last.
+test "a count that doesn't fit fails the run, and names its task and its counter" {
+  var plan = Plan()
+  counters = List.filled_by(4, i => plan.add_counter("counter {i}"))
+  made = counters[2]
+  huge = Int.max_value()
+  step = each(
+    Step.advance(made, 1),
+    Step.wait_all([at(counters[1], 0), at_round(made, scale: huge), at(counters[3], 0)]),
+    Step.wait_any([at(counters[1], 0), at_round(made, scale: -huge), at(counters[3], 0)]),
+  )
+  plan.add_task("before", [])
+  culprit = plan.add_task("culprit", [:advance(made, huge), :repeat(2, [step])])
+  plan.add_task("after", [])
+  options = Options { keeps_schedule: each(true, false) }
+  expect plan.run(options) fails overflow and overflow == Overflow { task: culprit, counter: made }
+}
+
+test "a goal only has to fit once its offset is added" {
   var plan = Plan()
   made = plan.add_counter("made")
   huge = Int.max_value()
-  step = each(Step.advance(made, 1), Step.wait_all([at_round(made, scale: huge)]))
-  plan.add_task("a", [:advance(made, huge), :repeat(2, [step])])
-  expect plan.run() fails Overflow { .. }
+  plan.add_task("a", [
+    :advance(made, huge),
+    :repeat(2, [:wait_all([at_round(made, offset: -huge, scale: huge)])]),
+  ])
+  expect counts_waited_for(plan.run()) == [0, huge]
+}
+
+test "an error's words name what it's about" {
+  task = TaskId(1)
+  counter = CounterId(2)
+  sequencer = SequencerId(3)
+  expect "{Overflow { task, counter }}"
+    == "task 1 needs a count of counter 2 that doesn't fit in an Int"
+  expect "{ScriptError.unknown_counter(counter)}" == "the plan has no counter 2"
+  expect "{ScriptError.unknown_sequencer(sequencer)}" == "the plan has no sequencer 3"
+  expect "{ScriptError.ticket_not_taken(sequencer)}"
+    == "a goal uses a ticket from sequencer 3 before one is taken"
 }
 
 test "a ticket lock lets five tasks in one at a time, in order of their tickets" {

@@ -109,6 +109,23 @@ test "a waiting task can't act, and if it's ended it never wakes" {
   expect kernel.make_bolts(1) == []
 }
 
+test "a refusal names the task and the counter that it's about" {
+  var kernel = workshop()
+  made = CounterId(1)
+  _ = kernel.make_nuts(Int.max_value())
+  expect kernel.advance(nut_maker, made) fails refusal
+    and "{refusal}" == "counter 1 would pass the largest Int"
+  expect kernel.advance(bob, made) fails refusal
+    and "{refusal}" == "task 3 doesn't produce counter 1"
+  _ = kernel.exit(nut_maker)
+  expect kernel.add_producer(bob, made) fails refusal
+    and "{refusal}" == "counter 1 has reached its final value"
+  _ = kernel.exit(bob)
+  expect kernel.advance(bob, made) fails refusal and "{refusal}" == "task 3 isn't running"
+  expect kernel.wait(bob, :all_of, []) fails refusal and refusal == :not_running(bob)
+  expect kernel.exit(bob) fails refusal and refusal == :not_running(bob)
+}
+
 test "the last exit fails the waits beyond the final value, then and later" {
   var kernel = workshop()
   mode = each(Mode.all)
