@@ -4,6 +4,8 @@
 // it satisfies and at one more. Each entry also has a link, which knows where the entry is now. A
 // task's links are chained together, so a wait that ends can leave its other queues with no search.
 
+part proofs/wait_queues
+
 import ./kernel { CounterId, TaskId, Threshold }
 
 // Four children to a node make a heap half as deep as two do, and they're side by side in memory.
@@ -26,6 +28,7 @@ pub type WaitQueues {
   first_spare: LinkId? = none,
   arrivals: Int = 0,
 }
+  claim every heap in @heaps.items { is_ordered(heap) }
 
 pub fn WaitQueues.new() -> WaitQueues { WaitQueues {} }
 
@@ -58,7 +61,17 @@ fn WaitQueues.store_link(edit self, link: Link) -> LinkId {
 // Removes the first entry of a counter's queue if its count is at most `limit`, and returns its
 // task.
 pub fn WaitQueues.pop_up_to(edit self, counter: CounterId, limit: Int) -> TaskId? {
+  spec before = (old @heaps)[counter]
+  claim (result is none) == every entry in before { entry.count > limit }
+  claim if result is some(task) {
+    before[0].task == task and every entry in before { is_no_later(before[0], entry) }
+  }
+
   edit heap = @heaps[counter]
+  prove every position, entry in heap { is_no_later(heap[0], entry) } by {
+    top_is_first(heap, position)
+  }
+
   if heap.is_empty() or heap[0].count > limit { return none }
   task = heap[0].task
   remove(edit heap, edit @links, 0)
@@ -102,6 +115,9 @@ fn Entry.is_before(self, other: Entry) -> Bool {
 }
 
 fn remove(edit heap: List<Entry>, edit links: List<Link>, position: Int) {
+  proved require is_ordered(heap)
+  claim is_ordered(heap)
+
   links[heap[position].link].position = none
   last = heap.pop() else panic("the heap has an entry at this position")
   if position == heap.size { return }
@@ -114,11 +130,19 @@ fn remove(edit heap: List<Entry>, edit links: List<Link>, position: Int) {
 
 // Moves the earliest child into a hole until the hole has no children, and returns where it is.
 fn sink_hole(edit heap: [Entry], edit links: List<Link>, start: Int) -> Int {
+  proved require is_ordered_around(heap, start)
+  claim is_ordered_around(heap, result) and result * arity + 1 >= heap.size
+
   var hole = start
   while hole * arity + 1 < heap.size {
+    invariant is_ordered_around(heap, hole)
+
     first_child = hole * arity + 1
     var earliest = first_child
     for child in first_child + 1..min(first_child + arity, heap.size) {
+      invariant first_child <= earliest < child
+      invariant every other in first_child..child { is_no_later(heap[earliest], heap[other]) }
+
       if heap[child].is_before(heap[earliest]) { earliest = child }
     }
 
@@ -131,8 +155,13 @@ fn sink_hole(edit heap: [Entry], edit links: List<Link>, start: Int) -> Int {
 
 // Puts an entry in a hole, or as far above it as it belongs.
 fn sift_up(edit heap: [Entry], edit links: List<Link>, start: Int, entry: Entry) {
+  proved require is_ordered_around(heap, start) and may_fill(heap, start, entry)
+  claim is_ordered(heap)
+
   var hole = start
   while hole > 0 {
+    invariant is_ordered_around(heap, hole) and may_fill(heap, hole, entry)
+
     parent = (hole - 1) / arity
     if not entry.is_before(heap[parent]) { break }
     place(edit heap, edit links, hole, heap[parent])
