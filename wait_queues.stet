@@ -19,6 +19,14 @@ type Link {
   counter: CounterId,
   position: u32?,  // This is none once the entry has left its queue.
   next: LinkId?,   // The task's previous link, or for a spare link, the next spare one.
+  role: ProofOnly<Role>,
+}
+
+// What proofs know of a threshold that was enqueued. It's no longer queued once it's been popped.
+pub spec data Request { threshold: Threshold, arrival: Int, is_queued: Bool, link: Int }
+
+pub spec fn Request.is_due(self, counter: CounterId, limit: Int) -> Bool {
+  @is_queued and @threshold.counter == counter and @threshold.count <= limit
 }
 
 pub type WaitQueues {
@@ -27,18 +35,61 @@ pub type WaitQueues {
   links: List<Link> = [],
   first_spare: LinkId? = none,
   arrivals: Int = 0,
+
+  // Each task's requests since it last withdrew, in order. The claims are all in terms of these.
+  pub readonly requests: ProofOnly<List<List<Request>>> = proof_only([]),
+  spares: ProofOnly<List<Int>> = proof_only([]),
 }
   claim every heap in @heaps.items { is_ordered(heap) }
+  claim are_indexed(@heaps.items, @links)
+  claim are_requested(@links, @requests)
+  claim are_chained(@chains.items, @links, @requests)
+  claim are_spare(@first_spare, @links, @spares)
+  claim every own in @requests {
+    every request in own { request.arrival < @arrivals }
+  }
 
-pub fn WaitQueues.new() -> WaitQueues { WaitQueues {} }
+pub fn WaitQueues.new() -> WaitQueues {
+  claim result.requests.size == 0
 
-pub fn WaitQueues.add_counter(edit self) { @heaps.push([]) }
+  WaitQueues {}
+}
 
-pub fn WaitQueues.add_task(edit self) { @chains.push(none) }
+pub fn WaitQueues.add_counter(edit self) {
+  claim @requests == old @requests
+
+  @heaps.push([])
+}
+
+pub fn WaitQueues.add_task(edit self) {
+  claim @requests == old @requests + [[]]
+
+  @chains.push(none)
+  @requests = proof_only(@requests + [[]])
+}
 
 pub fn WaitQueues.enqueue(edit self, task: TaskId, threshold: Threshold) {
-  link = @store_link(Link { counter: threshold.counter, position: none, next: @chains[task] })
+  claim are_same_but_for(task, old @requests, @requests)
+  claim @requests[Int(task)].last() is some(added)
+    and @requests[Int(task)] == (old @requests)[Int(task)] + [added]
+    and added.threshold == threshold
+    and added.is_queued
+    and every own in old @requests {
+      every other in own { other.arrival < added.arrival }
+    }
+
+  link = @store_link(Link {
+    counter: threshold.counter,
+    position: none,
+    next: @chains[task],
+    role: proof_only(
+      Role { task, rank: @requests[Int(task)].size, count: threshold.count, arrival: @arrivals }
+    ),
+  })
+
   @chains[task] = link
+  spec request = Request { threshold, arrival: @arrivals, is_queued: true, link }
+  @requests = proof_only(@requests.with_item_at(Int(task), @requests[Int(task)] + [request]))
   entry = Entry { count: threshold.count, arrival: @arrivals, task, link }
   @arrivals += 1
 
@@ -48,6 +99,15 @@ pub fn WaitQueues.enqueue(edit self, task: TaskId, threshold: Threshold) {
 }
 
 fn WaitQueues.store_link(edit self, link: Link) -> LinkId {
+  proved require link.position is none and not link.role.is_spare
+  claim result == old @links.size or (old @links)[result].role.is_spare
+  claim @links
+    == if result == old @links.size {
+      old @links + [link]
+    } else {
+      (old @links).with_item_at(result, link)
+    }
+
   spare = @first_spare else {
     @links.push(link)
     return u32(@links.size - 1)
@@ -55,16 +115,24 @@ fn WaitQueues.store_link(edit self, link: Link) -> LinkId {
 
   @first_spare = @links[spare].next
   @links[spare] = link
+  @spares = proof_only(@spares[..@spares.size - 1])
   spare
 }
 
 // Removes the first entry of a counter's queue if its count is at most `limit`, and returns its
 // task.
 pub fn WaitQueues.pop_up_to(edit self, counter: CounterId, limit: Int) -> TaskId? {
-  spec before = (old @heaps)[counter]
-  claim (result is none) == every entry in before { entry.count > limit }
   claim if result is some(task) {
-    before[0].task == task and every entry in before { is_no_later(before[0], entry) }
+    are_same_but_for(task, old @requests, @requests)
+      and any rank, request in (old @requests)[Int(task)] {
+        request.is_due(counter, limit)
+          and is_first_in_line(old @requests, request)
+          and @requests[Int(task)] == popped((old @requests)[Int(task)], rank)
+      }
+  } else {
+    @requests == old @requests and every own in @requests {
+      every request in own { not request.is_due(counter, limit) }
+    }
   }
 
   edit heap = @heaps[counter]
@@ -74,27 +142,53 @@ pub fn WaitQueues.pop_up_to(edit self, counter: CounterId, limit: Int) -> TaskId
 
   if heap.is_empty() or heap[0].count > limit { return none }
   task = heap[0].task
+  spec rank = @links[heap[0].link].role.rank
   remove(edit heap, edit @links, 0)
+  @requests = proof_only(@requests.with_item_at(Int(task), popped(@requests[Int(task)], rank)))
   task
 }
 
 // Takes a task out of every queue that it's still in. Call it whenever a wait ends, since it also
 // frees the links of the entries that were popped.
 pub fn WaitQueues.withdraw(edit self, task: TaskId) {
+  claim are_same_but_for(task, old @requests, @requests) and @requests[Int(task)].size == 0
+
   var next = @chains[task].take()
   while next is some(id) {
+    invariant every heap in @heaps.items { is_ordered(heap) }
+    invariant are_indexed(@heaps.items, @links)
+    invariant are_requested(@links, @requests)
+    invariant are_chained(@chains.items.with_item_at(Int(task), next), @links, @requests)
+    invariant are_spare(@first_spare, @links, @spares)
+    invariant every own in @requests {
+      every request in own { request.arrival < @arrivals }
+    }
+
+    invariant are_same_but_for(task, old @requests, @requests)
+
     link = @links[id]
     if link.position is some(position) { remove(edit @heaps[link.counter], edit @links, position) }
     next = link.next
     @links[id].next = @first_spare
+    @links[id].role = proof_only(Role { ..link.role, rank: @spares.size, is_spare: true })
     @first_spare = id
+    @spares = proof_only(@spares + [Int(id)])
+    spec own = @requests[Int(task)]
+    @requests = proof_only(@requests.with_item_at(Int(task), own[..own.size - 1]))
   }
 }
 
 // The thresholds that a task is still queued for, in the order that they were given.
 pub fn WaitQueues.queued_for(self, task: TaskId) -> List<Threshold> {
+  spec own = @requests[Int(task)]
+  claim result == still_queued(own)
+
   var thresholds = List<Threshold>(), next = @chains[task]
+  spec var rank = own.size
   while next is some(id) {
+    invariant 0 <= rank <= own.size and leads_to(next, own, rank)
+    invariant still_queued(own) == still_queued(own[..rank]) + thresholds.reversed()
+
     link = @links[id]
     if link.position is some(position) {
       thresholds.push(Threshold {
@@ -104,6 +198,7 @@ pub fn WaitQueues.queued_for(self, task: TaskId) -> List<Threshold> {
     }
 
     next = link.next
+    spec rank -= 1
   }
 
   thresholds.reverse()
@@ -115,8 +210,12 @@ fn Entry.is_before(self, other: Entry) -> Bool {
 }
 
 fn remove(edit heap: List<Entry>, edit links: List<Link>, position: Int) {
-  proved require is_ordered(heap)
-  claim is_ordered(heap)
+  spec id = (old heap)[position].link
+  spec counter = Int((old links)[id].counter)
+  proved require 0 <= position < heap.size and id < links.size
+  proved require is_ordered(heap) and is_indexed(heap, links, counter)
+  claim is_ordered(heap) and is_indexed(heap, links, counter)
+  claim have_only_moved(old links, links, counter, id) and links[id].position is none
 
   links[heap[position].link].position = none
   last = heap.pop() else panic("the heap has an entry at this position")
@@ -124,18 +223,29 @@ fn remove(edit heap: List<Entry>, edit links: List<Link>, position: Int) {
 
   // The last entry nearly always belongs at the bottom, so the hole goes all the way down first.
   // That also covers an entry that belongs above `position`.
-  hole = sink_hole(edit heap, edit links, position)
+  hole = sink_hole(edit heap, edit links, position, proof_only(last.link))
   sift_up(edit heap, edit links, hole, last)
 }
 
 // Moves the earliest child into a hole until the hole has no children, and returns where it is.
-fn sink_hole(edit heap: [Entry], edit links: List<Link>, start: Int) -> Int {
-  proved require is_ordered_around(heap, start)
+fn sink_hole(
+  edit heap: [Entry],
+  edit links: List<Link>,
+  start: Int,
+  loose: ProofOnly<LinkId>,
+) -> Int {
+  spec counter = Int((old links)[loose].counter)
+  proved require is_ordered_around(heap, start) and loose < links.size
+  proved require is_indexed_around(heap, links, counter, start, loose)
+  claim is_indexed_around(heap, links, counter, result, loose)
+  claim have_only_moved(old links, links, counter, loose)
   claim is_ordered_around(heap, result) and result * arity + 1 >= heap.size
 
   var hole = start
   while hole * arity + 1 < heap.size {
     invariant is_ordered_around(heap, hole)
+    invariant is_indexed_around(heap, links, counter, hole, loose)
+    invariant have_only_moved(old links, links, counter, loose)
 
     first_child = hole * arity + 1
     var earliest = first_child
@@ -155,12 +265,19 @@ fn sink_hole(edit heap: [Entry], edit links: List<Link>, start: Int) -> Int {
 
 // Puts an entry in a hole, or as far above it as it belongs.
 fn sift_up(edit heap: [Entry], edit links: List<Link>, start: Int, entry: Entry) {
+  spec counter = Int((old links)[entry.link].counter)
   proved require is_ordered_around(heap, start) and may_fill(heap, start, entry)
-  claim is_ordered(heap)
+  proved require entry.link < links.size and describes(links[entry.link], entry)
+  proved require is_indexed_around(heap, links, counter, start, entry.link)
+  claim is_ordered(heap) and is_indexed(heap, links, counter)
+  claim have_only_moved(old links, links, counter, entry.link)
+  claim links[entry.link].position is not none
 
   var hole = start
   while hole > 0 {
     invariant is_ordered_around(heap, hole) and may_fill(heap, hole, entry)
+    invariant is_indexed_around(heap, links, counter, hole, entry.link)
+    invariant have_only_moved(old links, links, counter, entry.link)
 
     parent = (hole - 1) / arity
     if not entry.is_before(heap[parent]) { break }
@@ -174,4 +291,36 @@ fn sift_up(edit heap: [Entry], edit links: List<Link>, start: Int, entry: Entry)
 fn place(edit heap: [Entry], edit links: List<Link>, position: Int, entry: Entry) {
   heap[position] = entry
   links[entry.link].position = u32(position)
+}
+
+// Only this task's requests may differ.
+pub spec fn are_same_but_for(
+  task: TaskId,
+  before: [List<Request>],
+  after: [List<Request>],
+) -> Bool {
+  Int(task) < before.size
+    and after.size == before.size
+    and every other, own in before { other == Int(task) or after[other] == own }
+}
+
+pub spec fn still_queued(own: [Request]) -> [Threshold] {
+  own.filter(request => request.is_queued).map(request => request.threshold)
+}
+
+pub spec fn popped(own: [Request], rank: Int) -> [Request] {
+  require 0 <= rank < own.size
+
+  own.with_item_at(rank, Request { ..own[rank], is_queued: false })
+}
+
+// Nothing in its counter's queue has a lower count, or has the same count and arrived earlier.
+pub spec fn is_first_in_line(requests: [List<Request>], first: Request) -> Bool {
+  every own in requests {
+    every other in own {
+      if other.is_queued and other.threshold.counter == first.threshold.counter {
+        (first.threshold.count, first.arrival) <= (other.threshold.count, other.arrival)
+      }
+    }
+  }
 }
