@@ -6,6 +6,8 @@
 
 pub module
 
+part proofs/producers
+
 import ./wait_queues { WaitQueues }
 
 // An id is only good for the kernel or the plan that gave it out. Each kind counts up from 0.
@@ -50,7 +52,12 @@ type Task {
   products: List<CounterId> = [],  // In rising order, for a binary search.
 }
 
-type Counter { value: Count = 0, live_producers: Size = 0, producers: List<TaskId> = [] }
+type Counter {
+  value: Count = 0,
+  live_producers: Size = 0,
+  producers: List<TaskId> = [],
+  live: ProofOnly<SpecSet<TaskId>> = proof_only(SpecSet<TaskId>()),
+}
 
 pub type Kernel {
   tasks: List<Task> = [],
@@ -58,6 +65,13 @@ pub type Kernel {
   next_tickets: List<Count> = [],
   queues: WaitQueues = WaitQueues.new(),
 }
+  claim are_enlisted(@tasks, @counters) and are_counted(@tasks, @counters)
+  claim every pub method except [add_producer] {
+    every i, counter in old @counters { @counters[i].producers == counter.producers }
+  }
+  claim every pub method except [exit] {
+    every i, task in old @tasks { (@tasks[i].status is :exited) == (task.status is :exited) }
+  }
   claim every pub method { counters_only_rose(old @counters, @counters) }
   claim every pub method except [take_ticket] {
     @next_tickets.size >= old @next_tickets.size
@@ -83,6 +97,9 @@ pub fn Kernel.status(self, task: TaskId) -> Status { @tasks[task].status }
 // Adds a counter at 0, which only its producers may advance. If it has none, or they've all
 // exited, it's closed from the start.
 pub fn Kernel.add_counter(edit self, producers: [TaskId]) -> CounterId {
+  claim Int(result) == old @counters.size and @value(result) == 0
+  claim every task: TaskId { @producers(result).has(task) == producers.has(task) }
+
   counter = CounterId(@counters.size)
   @counters.push(Counter {})
   @queues.add_counter()
@@ -94,6 +111,7 @@ pub fn Kernel.add_counter(edit self, producers: [TaskId]) -> CounterId {
 // have failed on its final value.
 pub fn Kernel.add_producer(edit self, task: TaskId, counter: CounterId) fails Refusal {
   claim fails == (old self).is_closed(counter)
+  claim if succeeds { has_enlisted(old @counters, @counters, task, counter) }
   claim if fails { identical(self, old self) }
 
   if @is_closed(counter) { fail :closed(counter) }
@@ -101,18 +119,30 @@ pub fn Kernel.add_producer(edit self, task: TaskId, counter: CounterId) fails Re
 }
 
 fn Kernel.enlist(edit self, task: TaskId, counter: CounterId) {
+  claim has_enlisted(old @counters, @counters, task, counter)
+
   if @is_producer(task, counter) { return }
   edit products = @tasks[task].products
   products.insert(products.partition_point(other => other < counter), counter)
-  @counters[counter].producers.push(task)
-  if @status(task) is not :exited { @counters[counter].live_producers += 1 }
+  edit product = @counters[counter]
+  product.producers.push(task)
+  if @tasks[task].status is not :exited {
+    product.live_producers += 1
+    product.live = proof_only(product.live.with_key(task))
+  }
 }
 
 // All of a counter's producers, including those that have exited, in the order that they were
 // added.
-pub fn Kernel.producers(self, counter: CounterId) -> [TaskId] { @counters[counter].producers }
+pub fn Kernel.producers(self, counter: CounterId) -> [TaskId] {
+  claim has_no_repeats(result)
+
+  @counters[counter].producers
+}
 
 pub fn Kernel.is_producer(self, task: TaskId, counter: CounterId) -> Bool {
+  claim result == (Int(counter) < @counters.size and @producers(counter).has(task))
+
   products = @tasks[task].products
   products.get(products.partition_point(other => other < counter)) == counter
 }
@@ -120,7 +150,11 @@ pub fn Kernel.is_producer(self, task: TaskId, counter: CounterId) -> Bool {
 pub fn Kernel.value(self, counter: CounterId) -> Count { @counters[counter].value }
 
 // Whether all of a counter's producers have exited, so that its value is final.
-pub fn Kernel.is_closed(self, counter: CounterId) -> Bool { @counters[counter].live_producers == 0 }
+pub fn Kernel.is_closed(self, counter: CounterId) -> Bool {
+  claim result == every task in @producers(counter) { @status(task) is :exited }
+
+  @counters[counter].live_producers == 0
+}
 
 pub fn Kernel.is_met(self, threshold: Threshold) -> Bool {
   @value(threshold.counter) >= threshold.count
@@ -167,6 +201,8 @@ fn Kernel.judge(self, mode: Mode, thresholds: [Threshold]) -> Verdict {
 }
 
 fn Kernel.block(edit self, task: TaskId, mode: Mode, thresholds: [Threshold]) {
+  proved require Int(task) < @tasks.size and @tasks[task].status is :running
+
   var queued = 0
   for threshold in thresholds {
     if @is_met(threshold) or @is_out_of_reach(threshold) { continue }
@@ -205,23 +241,29 @@ pub fn Kernel.advance(
   if @is_closed(counter) { panic("a counter with a running producer is open") }
   value = @value(counter).checked_add(amount) else fail :overflow(counter)
   @counters[counter].value = value
-  @drain(counter, limit: value, decisive_for: :any_of)
+  drain(edit @tasks, edit @queues, counter, limit: value, decisive_for: :any_of)
 }
 
 // Takes the thresholds up to `limit` out of a counter's queue, and returns the tasks whose waits
 // that ends. One threshold is enough for a wait whose mode is `decisive_for`, and any other wait
 // ends when it has none left.
-fn Kernel.drain(edit self, counter: CounterId, limit: Int, decisive_for: Mode) -> List<TaskId> {
-  claim woke_once_each(old @tasks, @tasks, result)
+fn drain(
+  edit tasks: List<Task>,
+  edit queues: WaitQueues,
+  counter: CounterId,
+  limit: Int,
+  decisive_for: Mode,
+) -> List<TaskId> {
+  claim woke_once_each(old tasks, tasks, result)
 
   var woken = List<TaskId>()
-  while @queues.pop_up_to(counter, limit) is some(id) {
-    edit task = @tasks[id]
+  while queues.pop_up_to(counter, limit) is some(id) {
+    edit task = tasks[Int(id)]
     :waiting(mode) = task.status else panic("only a waiting task is in a queue")
     task.queued -= 1
     if mode == decisive_for or task.queued == 0 {
       task.status = :running
-      @queues.withdraw(id)
+      queues.withdraw(id)
       woken.push(id)
     }
   }
@@ -234,6 +276,9 @@ fn Kernel.drain(edit self, counter: CounterId, limit: Int, decisive_for: Mode) -
 pub fn Kernel.exit(edit self, task: TaskId) -> List<TaskId> fails Refusal {
   claim fails == ((old self).status(task) is :exited)
   claim if succeeds { @status(task) is :exited } else { identical(self, old self) }
+  claim every i, other in old @tasks {
+    i == Int(task) or (@tasks[i].status is :exited) == (other.status is :exited)
+  }
 
   if @status(task) is :exited { fail :not_running(task) }
   @tasks[task].status = :exited
@@ -241,12 +286,19 @@ pub fn Kernel.exit(edit self, task: TaskId) -> List<TaskId> fails Refusal {
 
   var failed = List<TaskId>()
   for i in 0..@tasks[task].products.size {
+    invariant are_enlisted(@tasks, @counters)
+    invariant are_counted_but_for(@tasks, @counters, task, (old @tasks)[Int(task)].products[i..])
+
     counter = @tasks[task].products[i]
-    @counters[counter].live_producers -= 1
+    edit product = @counters[counter]
+    product.live_producers -= 1
+    product.live = proof_only(product.live.without(task))
 
     // Whatever is still queued is beyond the final value, since advances took out the rest.
-    if @is_closed(counter) {
-      failed.append(@drain(counter, limit: Int.max_value(), decisive_for: :all_of))
+    if product.live_producers == 0 {
+      failed.append(
+        drain(edit @tasks, edit @queues, counter, limit: Int.max_value(), decisive_for: :all_of)
+      )
     }
   }
 
@@ -285,6 +337,26 @@ spec fn counters_only_rose(before: [Counter], after: [Counter]) -> Bool {
     } else {
       after[i].value >= counter.value
     }
+  }
+}
+
+// The task is one of the counter's producers, and there are no other new ones.
+spec fn has_enlisted(
+  before: [Counter],
+  after: [Counter],
+  task: TaskId,
+  counter: CounterId,
+) -> Bool {
+  after.size == before.size and every i, was in before {
+    is_new = i == Int(counter) and not was.producers.has(task)
+    after[i].value == was.value
+      and after[i].producers == if is_new { was.producers + [task] } else { was.producers }
+  }
+}
+
+spec fn has_no_repeats(ids: [TaskId]) -> Bool {
+  every j, id in ids {
+    every i in 0..j { ids[i] != id }
   }
 }
 
