@@ -6,9 +6,9 @@
 
 pub module
 
-part proofs/producers
+part proofs/producers, proofs/waits
 
-import ./wait_queues { WaitQueues }
+import ./wait_queues { Request, WaitQueues, are_same_but_for }
 
 // An id is only good for the kernel or the plan that gave it out. Each kind counts up from 0.
 pub type TaskId = index of Kernel.tasks
@@ -50,6 +50,7 @@ type Task {
   status: Status = :running,
   queued: Size = 0,  // While it waits, how many of its thresholds are still in a queue.
   products: List<CounterId> = [],  // In rising order, for a binary search.
+  asked: ProofOnly<List<Threshold>> = proof_only([]),  // All that it last blocked for.
 }
 
 type Counter {
@@ -59,12 +60,21 @@ type Counter {
   live: ProofOnly<SpecSet<TaskId>> = proof_only(SpecSet<TaskId>()),
 }
 
+fn Counter.is_undecided(self, count: Int) -> Bool { @value < count and @live_producers > 0 }
+
 pub type Kernel {
   tasks: List<Task> = [],
   counters: List<Counter> = [],
   next_tickets: List<Count> = [],
   queues: WaitQueues = WaitQueues.new(),
 }
+  // No task is ever left waiting for what has already happened, or for what never can.
+  claim every task in @tasks {
+    if task.status is :waiting(mode) {
+      not is_satisfied(@counters, mode, task.asked) and not is_hopeless(@counters, mode, task.asked)
+    }
+  }
+  claim are_tallied(@tasks, @queues.requests) and are_queued(@tasks, @counters, @queues.requests)
   claim are_enlisted(@tasks, @counters) and are_counted(@tasks, @counters)
   claim every pub method except [add_producer] {
     every i, counter in old @counters { @counters[i].producers == counter.producers }
@@ -103,7 +113,12 @@ pub fn Kernel.add_counter(edit self, producers: [TaskId]) -> CounterId {
   counter = CounterId(@counters.size)
   @counters.push(Counter {})
   @queues.add_counter()
-  for task in producers { @enlist(task, counter) }
+  for task in producers {
+    invariant is_unasked(@tasks, counter)
+
+    @enlist(task, counter)
+  }
+
   counter
 }
 
@@ -119,6 +134,8 @@ pub fn Kernel.add_producer(edit self, task: TaskId, counter: CounterId) fails Re
 }
 
 fn Kernel.enlist(edit self, task: TaskId, counter: CounterId) {
+  proved require Int(counter) < @counters.size
+  proved require @counters[counter].live_producers > 0 or is_unasked(@tasks, counter)
   claim has_enlisted(old @counters, @counters, task, counter)
 
   if @is_producer(task, counter) { return }
@@ -179,7 +196,7 @@ pub fn Kernel.wait(edit self, task: TaskId, mode: Mode, thresholds: [Threshold])
   }
 
   claim if succeeds and result == :blocked {
-    @status(task) == :waiting(mode)
+    @status(task) == :waiting(mode) and @tasks[task].asked == thresholds
   } else {
     identical(self, old self)
   }
@@ -202,16 +219,24 @@ fn Kernel.judge(self, mode: Mode, thresholds: [Threshold]) -> Verdict {
 
 fn Kernel.block(edit self, task: TaskId, mode: Mode, thresholds: [Threshold]) {
   proved require Int(task) < @tasks.size and @tasks[task].status is :running
+  proved require not is_satisfied(@counters, mode, thresholds)
+  proved require not is_hopeless(@counters, mode, thresholds)
 
   var queued = 0
-  for threshold in thresholds {
-    if @is_met(threshold) or @is_out_of_reach(threshold) { continue }
+  for done, threshold in thresholds {
+    invariant are_same_but_for(task, old @queues.requests, @queues.requests)
+    invariant every each in thresholds[..done] { Int(each.counter) < @counters.size }
+    invariant is_queued_for(thresholds[..done], @counters, @queues.requests[Int(task)])
+    invariant queued == @queues.requests[Int(task)].count(request => request.is_queued)
+
+    if not @counters[threshold.counter].is_undecided(threshold.count) { continue }
     @queues.enqueue(task, threshold)
     queued += 1
   }
 
   @tasks[task].status = :waiting(mode)
   @tasks[task].queued = queued
+  @tasks[task].asked = proof_only(thresholds)
 }
 
 // The thresholds of a task's wait that are still undecided. There are none unless it's waiting.
@@ -234,6 +259,13 @@ pub fn Kernel.advance(
 
   claim if succeeds { @value(counter) == (old self).value(counter) + amount }
   claim if succeeds { woke_once_each(old @tasks, @tasks, result) }
+  claim if succeeds {
+    every i, waiter in old @tasks {
+      is_among(i, result)
+        == (waiter.status is :waiting(mode) and is_satisfied(@counters, mode, waiter.asked))
+    }
+  }
+
   claim if fails { identical(self, old self) }
 
   if @status(task) is not :running { fail :not_running(task) }
@@ -254,10 +286,19 @@ fn drain(
   limit: Int,
   decisive_for: Mode,
 ) -> List<TaskId> {
+  spec sweep = Sweep { counter, limit, decisive_for }
+  proved require are_tallied(tasks, queues.requests)
   claim woke_once_each(old tasks, tasks, result)
+  claim are_tallied(tasks, queues.requests)
+  claim sweep.has_begun(old tasks, old queues.requests, queues.requests, result)
+  claim sweep.is_over(queues.requests)
 
   var woken = List<TaskId>()
   while queues.pop_up_to(counter, limit) is some(id) {
+    invariant woke_once_each(old tasks, tasks, woken)
+    invariant are_tallied(tasks, queues.requests)
+    invariant sweep.has_begun(old tasks, old queues.requests, queues.requests, woken)
+
     edit task = tasks[Int(id)]
     :waiting(mode) = task.status else panic("only a waiting task is in a queue")
     task.queued -= 1
@@ -286,6 +327,8 @@ pub fn Kernel.exit(edit self, task: TaskId) -> List<TaskId> fails Refusal {
 
   var failed = List<TaskId>()
   for i in 0..@tasks[task].products.size {
+    invariant are_tallied(@tasks, @queues.requests)
+    invariant are_queued(@tasks, @counters, @queues.requests)
     invariant are_enlisted(@tasks, @counters)
     invariant are_counted_but_for(@tasks, @counters, task, (old @tasks)[Int(task)].products[i..])
 
@@ -367,12 +410,17 @@ spec fn woke_once_each(before: [Task], after: [Task], woken: [TaskId]) -> Bool {
       Int(id) < before.size and every j in 0..i { woken[j] != id }
     })
     and every i, task in before {
-      if (any id in woken { Int(id) == i }) {
-        task.status is :waiting(_) and after[i].status is :running
-      } else {
-        after[i].status == task.status
-      }
+      after[i].asked == task.asked
+        and if is_among(i, woken) {
+          task.status is :waiting(_) and after[i].status is :running
+        } else {
+          after[i].status == task.status
+        }
     }
+}
+
+spec fn is_among(task: Int, ids: [TaskId]) -> Bool {
+  any id in ids { Int(id) == task }
 }
 
 spec fn is_satisfied(counters: [Counter], mode: Mode, thresholds: [Threshold]) -> Bool {
@@ -397,4 +445,8 @@ spec fn has_ended_short(counters: [Counter], threshold: Threshold) -> Bool {
   counters.get(Int(threshold.counter)) is some(counter)
     and counter.live_producers == 0
     and counter.value < threshold.count
+}
+
+spec fn is_undecided(counters: [Counter], threshold: Threshold) -> Bool {
+  not has_reached(counters, threshold) and not has_ended_short(counters, threshold)
 }
