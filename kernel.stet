@@ -79,8 +79,14 @@ pub type Kernel {
   claim every pub method except [add_producer] {
     every i, counter in old @counters { @counters[i].producers == counter.producers }
   }
-  claim every pub method except [exit] {
-    every i, task in old @tasks { (@tasks[i].status is :exited) == (task.status is :exited) }
+  claim every pub method except [wait] {
+    every i, task in old @tasks { @tasks[i].asked == task.asked }
+  }
+  claim every pub method except [wait, advance, exit] {
+    every i, task in old @tasks { @tasks[i].status == task.status }
+  }
+  claim every pub method except [advance] {
+    every i, counter in old @counters { @counters[i].value == counter.value }
   }
   claim every pub method { counters_only_rose(old @counters, @counters) }
   claim every pub method except [take_ticket] {
@@ -201,6 +207,8 @@ pub fn Kernel.wait(edit self, task: TaskId, mode: Mode, thresholds: [Threshold])
     identical(self, old self)
   }
 
+  claim every i, other in old @tasks { i == Int(task) or @tasks[i] == other }
+
   if @status(task) is not :running { fail :not_running(task) }
   verdict = @judge(mode, thresholds)
   if verdict == :blocked { @block(task, mode, thresholds) }
@@ -240,7 +248,16 @@ fn Kernel.block(edit self, task: TaskId, mode: Mode, thresholds: [Threshold]) {
 }
 
 // The thresholds of a task's wait that are still undecided. There are none unless it's waiting.
-pub fn Kernel.awaited(self, task: TaskId) -> List<Threshold> { @queues.queued_for(task) }
+pub fn Kernel.awaited(self, task: TaskId) -> List<Threshold> {
+  claim every threshold: Threshold {
+    result.has(threshold)
+      == (@status(task) is :waiting(_)
+        and @tasks[task].asked.has(threshold)
+        and is_undecided(@counters, threshold))
+  }
+
+  @queues.queued_for(task)
+}
 
 // Raises a counter on behalf of one of its producers, and returns the tasks whose waits that
 // completes, which are now running. They're in order of the counts that woke them, and then of
@@ -258,6 +275,7 @@ pub fn Kernel.advance(
       and (old self).value(counter) + amount <= Int.max_value())
 
   claim if succeeds { @value(counter) == (old self).value(counter) + amount }
+  claim every i, other in old @counters { i == Int(counter) or @counters[i] == other }
   claim if succeeds { woke_once_each(old @tasks, @tasks, result) }
   claim if succeeds {
     every i, waiter in old @tasks {
@@ -273,7 +291,15 @@ pub fn Kernel.advance(
   if @is_closed(counter) { panic("a counter with a running producer is open") }
   value = @value(counter).checked_add(amount) else fail :overflow(counter)
   @counters[counter].value = value
-  drain(edit @tasks, edit @queues, counter, limit: value, decisive_for: :any_of)
+  drain(
+    edit @tasks,
+    edit @queues,
+    counter,
+    limit: value,
+    decisive_for: :any_of,
+    proof_only(old @counters),
+    proof_only(@counters),
+  )
 }
 
 // Takes the thresholds up to `limit` out of a counter's queue, and returns the tasks whose waits
@@ -285,13 +311,16 @@ fn drain(
   counter: CounterId,
   limit: Int,
   decisive_for: Mode,
+  before: ProofOnly<List<Counter>>,
+  after: ProofOnly<List<Counter>>,
 ) -> List<TaskId> {
   spec sweep = Sweep { counter, limit, decisive_for }
-  proved require are_tallied(tasks, queues.requests)
+  proved require sweep.follows(before, after)
+  proved require are_tallied(tasks, queues.requests) and are_queued(tasks, before, queues.requests)
+  claim are_tallied(tasks, queues.requests) and are_queued(tasks, after, queues.requests)
   claim woke_once_each(old tasks, tasks, result)
-  claim are_tallied(tasks, queues.requests)
-  claim sweep.has_begun(old tasks, old queues.requests, queues.requests, result)
-  claim sweep.is_over(queues.requests)
+  claim every id in result { (old tasks)[Int(id)].status is :waiting(_) }
+  claim every i, task in old tasks { is_among(i, result) == sweep.settles(task, after) }
 
   var woken = List<TaskId>()
   while queues.pop_up_to(counter, limit) is some(id) {
@@ -309,6 +338,19 @@ fn drain(
     }
   }
 
+  prove every i, task in old tasks {
+    if task.status is :waiting(mode) {
+      is_among(i, woken) == sweep.settles(task, after)
+        and (is_among(i, woken) or is_blocked(mode, task.asked, after, queues.requests[i]))
+    }
+  } by {
+    own = (old queues.requests)[i]
+    ends_what_it_settles(sweep, task, own, before, after)
+    if not is_among(i, woken) {
+      stays_blocked(sweep, task, own, queues.requests[i], before, after)
+    }
+  }
+
   woken
 }
 
@@ -317,8 +359,8 @@ fn drain(
 pub fn Kernel.exit(edit self, task: TaskId) -> List<TaskId> fails Refusal {
   claim fails == ((old self).status(task) is :exited)
   claim if succeeds { @status(task) is :exited } else { identical(self, old self) }
-  claim every i, other in old @tasks {
-    i == Int(task) or (@tasks[i].status is :exited) == (other.status is :exited)
+  claim if succeeds {
+    failed_just_the_hopeless(old @tasks, @tasks, @counters, task, result)
   }
 
   if @status(task) is :exited { fail :not_running(task) }
@@ -327,22 +369,32 @@ pub fn Kernel.exit(edit self, task: TaskId) -> List<TaskId> fails Refusal {
 
   var failed = List<TaskId>()
   for i in 0..@tasks[task].products.size {
+    invariant failed_just_the_hopeless(old @tasks, @tasks, @counters, task, failed)
     invariant are_tallied(@tasks, @queues.requests)
     invariant are_queued(@tasks, @counters, @queues.requests)
     invariant are_enlisted(@tasks, @counters)
     invariant are_counted_but_for(@tasks, @counters, task, (old @tasks)[Int(task)].products[i..])
 
     counter = @tasks[task].products[i]
+    spec before = @counters
     edit product = @counters[counter]
     product.live_producers -= 1
     product.live = proof_only(product.live.without(task))
 
+    if product.live_producers > 0 { continue }
+
     // Whatever is still queued is beyond the final value, since advances took out the rest.
-    if product.live_producers == 0 {
-      failed.append(
-        drain(edit @tasks, edit @queues, counter, limit: Int.max_value(), decisive_for: :all_of)
-      )
-    }
+    lost = drain(
+      edit @tasks,
+      edit @queues,
+      counter,
+      limit: Int.max_value(),
+      decisive_for: :all_of,
+      proof_only(before),
+      proof_only(@counters),
+    )
+    proof no_repeats_join(failed, lost)
+    failed.append(lost)
   }
 
   failed
@@ -406,9 +458,8 @@ spec fn has_no_repeats(ids: [TaskId]) -> Bool {
 // `woken` has no repeats, its tasks went from waiting to running, and no other status changed.
 spec fn woke_once_each(before: [Task], after: [Task], woken: [TaskId]) -> Bool {
   after.size == before.size
-    and (every i, id in woken {
-      Int(id) < before.size and every j in 0..i { woken[j] != id }
-    })
+    and has_no_repeats(woken)
+    and (every id in woken { Int(id) < before.size })
     and every i, task in before {
       after[i].asked == task.asked
         and if is_among(i, woken) {
@@ -416,6 +467,28 @@ spec fn woke_once_each(before: [Task], after: [Task], woken: [TaskId]) -> Bool {
         } else {
           after[i].status == task.status
         }
+    }
+}
+
+// Apart from the task that exited, `failed` has each one whose wait is now hopeless, once. Those
+// are running, and every other task is as it was.
+spec fn failed_just_the_hopeless(
+  before: [Task],
+  after: [Task],
+  counters: [Counter],
+  exited: TaskId,
+  failed: [TaskId],
+) -> Bool {
+  after.size == before.size
+    and has_no_repeats(failed)
+    and (every id in failed { Int(id) < before.size })
+    and every i, task in before {
+      is_lost = i != Int(exited)
+        and task.status is :waiting(mode)
+        and is_hopeless(counters, mode, task.asked)
+      is_among(i, failed) == is_lost
+        and after[i].status
+          == if i == Int(exited) { :exited } else if is_lost { :running } else { task.status }
     }
 }
 

@@ -14,11 +14,13 @@ spec fn are_tallied(tasks: [Task], requests: [List<Request>]) -> Bool {
 
 spec fn are_queued(tasks: [Task], counters: [Counter], requests: [List<Request>]) -> Bool {
   requests.size == tasks.size and every i, task in tasks {
-    if task.status is :waiting(mode) {
-      is_queued_for(task.asked, counters, requests[i]) and every threshold in task.asked {
-        Int(threshold.counter) < counters.size and not decides(counters, mode, threshold)
-      }
-    }
+    if task.status is :waiting(mode) { is_blocked(mode, task.asked, counters, requests[i]) }
+  }
+}
+
+spec fn is_blocked(mode: Mode, asked: [Threshold], counters: [Counter], own: [Request]) -> Bool {
+  is_queued_for(asked, counters, own) and every threshold in asked {
+    Int(threshold.counter) < counters.size and not decides(counters, mode, threshold)
   }
 }
 
@@ -91,8 +93,67 @@ spec fn Sweep.has_begun(
   }
 }
 
-spec fn Sweep.is_over(self, requests: [List<Request>]) -> Bool {
-  every own in requests {
-    every request in own { not @takes(request) }
+// The change that calls for this sweep: its counter has risen to the limit, or has closed.
+spec fn Sweep.follows(self, before: [Counter], after: [Counter]) -> Bool {
+  after.size == before.size and Int(@counter) < before.size and every i, was in before {
+    now = after[i]
+    if i != Int(@counter) {
+      now == was
+    } else if @decisive_for is :any_of {
+      was.live_producers > 0
+        and now.live_producers > 0
+        and was.value <= now.value
+        and now.value == @limit
+    } else {
+      was.live_producers > 0
+        and now.live_producers == 0
+        and now.value == was.value
+        and @limit == Int.max_value()
+    }
+  }
+}
+
+// A rise settles the waits that it satisfies, and a closing those that it leaves hopeless.
+spec fn Sweep.settles(self, task: Task, counters: [Counter]) -> Bool {
+  task.status is :waiting(mode) and match @decisive_for {
+    :any_of => is_satisfied(counters, mode, task.asked)
+    :all_of => is_hopeless(counters, mode, task.asked)
+  }
+}
+
+proof fn ends_what_it_settles(
+  sweep: Sweep,
+  task: Task,
+  own: [Request],
+  before: [Counter],
+  after: [Counter],
+) {
+  require sweep.follows(before, after)
+  require task.status is :waiting(mode) and is_blocked(mode, task.asked, before, own)
+  claim sweep.ends(task, own) == sweep.settles(task, after)
+}
+
+proof fn stays_blocked(
+  sweep: Sweep,
+  task: Task,
+  own: [Request],
+  left: [Request],
+  before: [Counter],
+  after: [Counter],
+) {
+  require sweep.follows(before, after)
+  require task.status is :waiting(mode) and is_blocked(mode, task.asked, before, own)
+  require sweep.has_thinned(task, own, left), every request in left { not sweep.takes(request) }
+  require left.count(request => request.is_queued) > 0
+  claim not sweep.ends(task, own)
+  claim task.status is :waiting(mode) and is_blocked(mode, task.asked, after, left)
+}
+
+proof fn no_repeats_join(first: [TaskId], second: [TaskId]) {
+  require has_no_repeats(first), has_no_repeats(second)
+  require every id in second { not is_among(Int(id), first) }
+  claim has_no_repeats(first + second)
+  claim every i: Int {
+    is_among(i, first + second) == (is_among(i, first) or is_among(i, second))
   }
 }
