@@ -75,6 +75,7 @@ pub type Kernel {
     }
   }
   claim are_tallied(@tasks, @queues.requests) and are_queued(@tasks, @counters, @queues.requests)
+  claim @queues.counter_count() == @counters.size
   claim are_enlisted(@tasks, @counters) and are_counted(@tasks, @counters)
   claim every pub method except [add_producer] {
     every i, counter in old @counters { @counters[i].producers == counter.producers }
@@ -268,10 +269,12 @@ pub fn Kernel.advance(
   counter: CounterId,
   amount: Count = 1,
 ) -> List<TaskId> fails Refusal {
+  require Int(task) < @tasks.size
+  claim never panics
+  claim terminates
   claim succeeds
     == ((old self).status(task) is :running
       and (old self).is_producer(task, counter)
-      and not (old self).is_closed(counter)
       and (old self).value(counter) + amount <= Int.max_value())
 
   claim if succeeds { @value(counter) == (old self).value(counter) + amount }
@@ -288,7 +291,6 @@ pub fn Kernel.advance(
 
   if @status(task) is not :running { fail :not_running(task) }
   if not @is_producer(task, counter) { fail :not_a_producer(task, counter) }
-  if @is_closed(counter) { panic("a counter with a running producer is open") }
   value = @value(counter).checked_add(amount) else fail :overflow(counter)
   @counters[counter].value = value
   drain(
@@ -315,8 +317,10 @@ fn drain(
   after: ProofOnly<List<Counter>>,
 ) -> List<TaskId> {
   spec sweep = Sweep { counter, limit, decisive_for }
-  proved require sweep.follows(before, after)
+  proved require sweep.follows(before, after) and Int(counter) < queues.counter_count()
   proved require are_tallied(tasks, queues.requests) and are_queued(tasks, before, queues.requests)
+  claim never panics
+  claim queues.counter_count() == (old queues).counter_count()
   claim are_tallied(tasks, queues.requests) and are_queued(tasks, after, queues.requests)
   claim woke_once_each(old tasks, tasks, result)
   claim every id in result { (old tasks)[Int(id)].status is :waiting(_) }
@@ -327,6 +331,7 @@ fn drain(
     invariant woke_once_each(old tasks, tasks, woken)
     invariant are_tallied(tasks, queues.requests)
     invariant sweep.has_begun(old tasks, old queues.requests, queues.requests, woken)
+    decreases tasks.sum(task => task.queued)
 
     edit task = tasks[Int(id)]
     :waiting(mode) = task.status else panic("only a waiting task is in a queue")
@@ -357,6 +362,9 @@ fn drain(
 // Ends a task, even one that's waiting, and closes each counter whose last producer it was. Returns
 // the tasks whose waits can no longer be met. Those waits have failed, and their tasks are running.
 pub fn Kernel.exit(edit self, task: TaskId) -> List<TaskId> fails Refusal {
+  require Int(task) < @tasks.size
+  claim never panics
+  claim terminates
   claim fails == ((old self).status(task) is :exited)
   claim if succeeds { @status(task) is :exited } else { identical(self, old self) }
   claim if succeeds {

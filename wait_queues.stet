@@ -49,6 +49,8 @@ pub type WaitQueues {
     every request in own { request.arrival < @arrivals }
   }
 
+pub spec fn WaitQueues.counter_count(self) -> Int { @heaps.items.size }
+
 pub fn WaitQueues.new() -> WaitQueues {
   claim result.requests.size == 0
 
@@ -122,6 +124,8 @@ fn WaitQueues.store_link(edit self, link: Link) -> LinkId {
 // Removes the first entry of a counter's queue if its count is at most `limit`, and returns its
 // task.
 pub fn WaitQueues.pop_up_to(edit self, counter: CounterId, limit: Int) -> TaskId? {
+  proved require Int(counter) < @counter_count()
+  claim never panics
   claim if result is some(task) {
     are_same_but_for(task, old @requests, @requests)
       and any rank, request in (old @requests)[Int(task)] {
@@ -151,6 +155,8 @@ pub fn WaitQueues.pop_up_to(edit self, counter: CounterId, limit: Int) -> TaskId
 // Takes a task out of every queue that it's still in. Call it whenever a wait ends, since it also
 // frees the links of the entries that were popped.
 pub fn WaitQueues.withdraw(edit self, task: TaskId) {
+  proved require Int(task) < @requests.size
+  claim never panics
   claim are_same_but_for(task, old @requests, @requests) and @requests[Int(task)].size == 0
 
   var next = @chains[task].take()
@@ -165,6 +171,7 @@ pub fn WaitQueues.withdraw(edit self, task: TaskId) {
     }
 
     invariant are_same_but_for(task, old @requests, @requests)
+    decreases @requests[Int(task)].size
 
     link = @links[id]
     if link.position is some(position) { remove(edit @heaps[link.counter], edit @links, position) }
@@ -214,9 +221,12 @@ fn remove(edit heap: List<Entry>, edit links: List<Link>, position: Int) {
   spec counter = Int((old links)[id].counter)
   proved require 0 <= position < heap.size and id < links.size
   proved require is_ordered(heap) and is_indexed(heap, links, counter)
+  claim never panics
   claim is_ordered(heap) and is_indexed(heap, links, counter)
   claim have_only_moved(old links, links, counter, id) and links[id].position is none
 
+  // So every position fits in a link.
+  prove links[heap[heap.size - 1].link].position is some(at) and at == heap.size - 1
   links[heap[position].link].position = none
   last = heap.pop() else panic("the heap has an entry at this position")
   if position == heap.size { return }
