@@ -11,6 +11,18 @@ pub type Stall = no_producer | producers_exited(List<TaskId>) | producers_waitin
 
 // Returns none if one of the counter's producers is running.
 pub fn stall(kernel: Kernel, counter: CounterId) -> Stall? {
+  spec producers = kernel.producers(counter)
+  claim match result {
+    none => any task in producers { kernel.status(task) is :running }
+    some(:no_producer) => producers.is_empty()
+    some(:producers_exited(tasks)) => tasks.size > 0
+      and tasks == producers
+      and every task in tasks { kernel.status(task) is :exited }
+    some(:producers_waiting(tasks)) => tasks.size > 0
+      and (every task in tasks { producers.has(task) and kernel.status(task) is :waiting(_) })
+      and every task in producers { tasks.has(task) or kernel.status(task) is :exited }
+  }
+
   if kernel.producers(counter).is_empty() { return :no_producer }
   if kernel.is_closed(counter) { return :producers_exited(kernel.producers(counter)) }
   live = live_producers(kernel, counter)

@@ -103,6 +103,8 @@ pub fn Kernel.counter_count(self) -> Size { @counters.size }
 
 // Adds a task, which is running.
 pub fn Kernel.add_task(edit self) -> TaskId {
+  claim Int(result) == old @tasks.size and @status(result) is :running
+
   task = TaskId(@tasks.size)
   @tasks.push(Task {})
   @queues.add_task()
@@ -159,7 +161,7 @@ fn Kernel.enlist(edit self, task: TaskId, counter: CounterId) {
 // All of a counter's producers, including those that have exited, in the order that they were
 // added.
 pub fn Kernel.producers(self, counter: CounterId) -> [TaskId] {
-  claim has_no_repeats(result)
+  claim result == @counters[counter].producers and has_no_repeats(result)
 
   @counters[counter].producers
 }
@@ -181,11 +183,15 @@ pub fn Kernel.is_closed(self, counter: CounterId) -> Bool {
 }
 
 pub fn Kernel.is_met(self, threshold: Threshold) -> Bool {
+  claim result == has_reached(@counters, threshold)
+
   @value(threshold.counter) >= threshold.count
 }
 
 // Whether a threshold is beyond its counter's final value.
 pub fn Kernel.is_out_of_reach(self, threshold: Threshold) -> Bool {
+  claim result == has_ended_short(@counters, threshold)
+
   @is_closed(threshold.counter) and not @is_met(threshold)
 }
 

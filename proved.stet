@@ -14,12 +14,14 @@ pub type Call =
 
 // Whatever happens between them, a sequencer's tickets are consecutive, and no two are the same.
 pub fn tickets_during(edit kernel: Kernel, sequencer: SequencerId, calls: [Call]) -> List<Int> {
+  claim result.size == calls.count(call => call == :take_ticket(sequencer))
   claim every i, ticket in result { ticket == (old kernel).tickets_taken(sequencer) + i }
   claim every i, ticket in result { not result[..i].has(ticket) }
 
   first = kernel.tickets_taken(sequencer)
   var tickets = List<Int>()
-  for call in calls {
+  for done, call in calls {
+    invariant tickets.size == calls[..done].count(each => each == :take_ticket(sequencer))
     invariant kernel.tickets_taken(sequencer) == first + tickets.size
 
     match call {

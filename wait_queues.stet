@@ -58,7 +58,7 @@ pub fn WaitQueues.new() -> WaitQueues {
 }
 
 pub fn WaitQueues.add_counter(edit self) {
-  claim @requests == old @requests
+  claim @requests == old @requests and @counter_count() == (old self).counter_count() + 1
 
   @heaps.push([])
 }
