@@ -91,6 +91,20 @@ fn ring() -> Bool {
   run_chain(is_ring: true).circular_waits is [circle] and circle.cycle.size == size
 }
 
+// Each task waits for either of its neighbors, and the first only for itself. The others all have
+// a way out, which would take a pass for each of them if it weren't followed along the chain.
+fn chain_of_choices() -> Bool {
+  var plan = Plan()
+  done = List.filled_by(size, _ => plan.add_counter("done"))
+  first = plan.add_task("first", [:wait_all([at(done[0], 1)]), :advance(done[0], 1)])
+  for i in 1..size {
+    neighbors = [i - 1, i + 1].filter(other => other < size).map(other => at(done[other], 1))
+    plan.add_task("link", [:wait_any(neighbors), :advance(done[i], 1)])
+  }
+
+  plan.run().circular_waits is [circle] and circle.tasks == [first]
+}
+
 fn timed<E>(name: Str, is_right: fn() -> Bool fails E) fails E {
   start = Clock.monotonic()
   if not is_right() { panic("{name} gave a wrong answer") }
@@ -105,4 +119,5 @@ fn main() {
   timed("jammed ticket lock", jammed_ticket_lock)
   timed("failing chain", failing_chain)
   timed("ring", ring)
+  timed("chain of choices", chain_of_choices)
 }
