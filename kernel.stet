@@ -122,12 +122,7 @@ pub fn Kernel.add_counter(edit self, producers: [TaskId]) -> CounterId {
   counter = CounterId(@counters.size)
   @counters.push(Counter {})
   @queues.add_counter()
-  for task in producers {
-    invariant is_unasked(@tasks, counter)
-
-    @enlist(task, counter)
-  }
-
+  for task in producers { @enlist(task, counter) }
   counter
 }
 
@@ -383,6 +378,7 @@ pub fn Kernel.exit(edit self, task: TaskId) -> List<TaskId> fails Refusal {
 
   var failed = List<TaskId>()
   for i in 0..@tasks[task].products.size {
+    // A wait that one closed counter left hopeless stays so as more of them close.
     invariant failed_just_the_hopeless(old @tasks, @tasks, @counters, task, failed)
     invariant are_tallied(@tasks, @queues.requests)
     invariant are_queued(@tasks, @counters, @queues.requests)

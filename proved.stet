@@ -20,8 +20,7 @@ pub fn tickets_during(edit kernel: Kernel, sequencer: SequencerId, calls: [Call]
 
   first = kernel.tickets_taken(sequencer)
   var tickets = List<Int>()
-  for done, call in calls {
-    invariant tickets.size == calls[..done].count(each => each == :take_ticket(sequencer))
+  for call in calls {
     invariant kernel.tickets_taken(sequencer) == first + tickets.size
 
     match call {

@@ -161,16 +161,10 @@ pub fn WaitQueues.withdraw(edit self, task: TaskId) {
 
   var next = @chains[task].take()
   while next is some(id) {
-    invariant every heap in @heaps.items { is_ordered(heap) }
     invariant are_indexed(@heaps.items, @links)
     invariant are_requested(@links, @requests)
     invariant are_chained(@chains.items.with_item_at(Int(task), next), @links, @requests)
     invariant are_spare(@first_spare, @links, @spares)
-    invariant every own in @requests {
-      every request in own { request.arrival < @arrivals }
-    }
-
-    invariant are_same_but_for(task, old @requests, @requests)
     decreases @requests[Int(task)].size
 
     link = @links[id]
@@ -253,9 +247,9 @@ fn sink_hole(
 
   var hole = start
   while hole * arity + 1 < heap.size {
+    // The earliest child is no later than its siblings, so it can be their parent.
     invariant is_ordered_around(heap, hole)
     invariant is_indexed_around(heap, links, counter, hole, loose)
-    invariant have_only_moved(old links, links, counter, loose)
 
     first_child = hole * arity + 1
     var earliest = first_child
