@@ -77,18 +77,26 @@ Each counter keeps its waiters in a heap, so each threshold takes logarithmic ti
 In test/scale.stet, eight stages pass on a million items in about half a second, or 30 ns a step. A million tasks take about a second to build and run, whether they queue for one lock, fail in a chain or wait in one great circle.
 
 ## What's proved
-These are proved of the `Kernel`, for calls that return:
-- A sequencer's tickets are consecutive from 0 and never repeat, whatever other calls come between them.
-- No counter ever falls, and one that's closed stays closed, at the same value.
+These are proved of the `Kernel`, whatever calls were made on it before:
+- An advance wakes exactly the waiting tasks whose conditions it completes, once each. It changes no other task's status or wait, and no other counter.
+- A counter is closed exactly when all of its producers have exited, and its producers are just the tasks that were named for it.
+- An exit fails exactly the blocked waits that closed counters now rule out, once each. A threshold that was met stays met, so it never fails a wait. Every other task keeps its status and its wait.
 - A new wait is met at once exactly when its counters have already reached what it asks for, even if they're closed. It fails at once exactly when closed counters rule it out.
-- The tasks that an advance returns were waiting and are now running. None is returned twice, and no other task's status changes.
-- A refused call changes nothing. Nor does a script that a `Plan` refuses.
+- No task is ever left waiting for what has already happened, or for what closed counters rule out. `awaited` has just the thresholds of its wait that are still undecided.
+- No counter ever falls, and one that's closed stays closed, at the same value.
+- A sequencer's tickets are consecutive from 0 and never repeat, whatever other calls come between them.
+- An advance is accepted exactly when its task is a running producer and the new value fits in an Int. A refused call changes nothing. Nor does a script that a `Plan` refuses.
+- Each counter's queue gives up its lowest count first, and among equal counts the earliest to arrive. It loses no threshold and invents none.
+- `diagnosis.stall` is none exactly when one of the counter's producers is running. Otherwise it says truly that there are none, that they've all exited, or which of them are waiting.
+- `advance` and `exit` always end and never panic, given one of the kernel's own tasks and enough memory.
 
-These are only tested, by examples and by comparing random runs with plain versions:
-- The tasks that an advance wakes are exactly those whose conditions it completes, in order.
-- A counter closes exactly when its last producer exits, and that fails just the blocked waits that can no longer be met.
-- A schedule follows its scripts, and each task that fails or is stuck gets the right explanation.
-- The circular waits are the same as those found by trying every set of tasks.
+The other calls are only proved for when they return. They check ids at run time, and panic at one that's out of range, or past 2^32 tasks, counters or queued thresholds. Nothing can tell that an id which is in range came from another kernel.
+
+The proofs stop at the kernel and `stall`. So these are only tested, by examples and by comparing random runs with plain versions:
+- The order of the list that an advance returns, the order of `awaited`, and which reason a refusal gives.
+- A schedule follows its scripts, with the right producers and goals, and a failed wait ends its task.
+- A run without a schedule has the same report in every other way.
+- Each task that fails or is stuck gets the right explanation.
+- The circular waits are the same as those found by trying every set of tasks, and each cycle is made of real waits, with their counts.
+- The words of a schedule and of an explanation, and the task and the counter that an error names. These have only examples.
 - An advance doesn't search the waiters that it leaves alone, even when there are a million.
-
-Indexes and the kernel's own bookkeeping, such as that only a waiting task is in a queue, are checked at run time. It isn't proved never to panic.

@@ -74,9 +74,11 @@ pub type Kernel {
       not is_satisfied(@counters, mode, task.asked) and not is_hopeless(@counters, mode, task.asked)
     }
   }
+  // The queues, the counts and the lists of producers all agree. proofs/ says how.
   claim are_tallied(@tasks, @queues.requests) and are_queued(@tasks, @counters, @queues.requests)
   claim @queues.counter_count() == @counters.size
   claim are_enlisted(@tasks, @counters) and are_counted(@tasks, @counters)
+  // What each call leaves alone.
   claim every pub method except [add_producer] {
     every i, counter in old @counters { @counters[i].producers == counter.producers }
   }
@@ -89,6 +91,7 @@ pub type Kernel {
   claim every pub method except [advance] {
     every i, counter in old @counters { @counters[i].value == counter.value }
   }
+  // Counters and tickets never go back.
   claim every pub method { counters_only_rose(old @counters, @counters) }
   claim every pub method except [take_ticket] {
     @next_tickets.size >= old @next_tickets.size
@@ -281,6 +284,8 @@ pub fn Kernel.advance(
   claim if succeeds { @value(counter) == (old self).value(counter) + amount }
   claim every i, other in old @counters { i == Int(counter) or @counters[i] == other }
   claim if succeeds { woke_once_each(old @tasks, @tasks, result) }
+
+  // It wakes exactly the waiting tasks whose conditions now hold.
   claim if succeeds {
     every i, waiter in old @tasks {
       is_among(i, result)
@@ -307,7 +312,8 @@ pub fn Kernel.advance(
 
 // Takes the thresholds up to `limit` out of a counter's queue, and returns the tasks whose waits
 // that ends. One threshold is enough for a wait whose mode is `decisive_for`, and any other wait
-// ends when it has none left.
+// ends when it has none left. `before` and `after` are the counters on either side of the change
+// that calls for this.
 fn drain(
   edit tasks: List<Task>,
   edit queues: WaitQueues,
@@ -390,7 +396,6 @@ pub fn Kernel.exit(edit self, task: TaskId) -> List<TaskId> fails Refusal {
     edit product = @counters[counter]
     product.live_producers -= 1
     product.live = proof_only(product.live.without(task))
-
     if product.live_producers > 0 { continue }
 
     // Whatever is still queued is beyond the final value, since advances took out the rest.

@@ -232,6 +232,7 @@ fn remove(edit heap: List<Entry>, edit links: List<Link>, position: Int) {
 }
 
 // Moves the earliest child into a hole until the hole has no children, and returns where it is.
+// `loose` is the link of the entry that will fill it.
 fn sink_hole(
   edit heap: [Entry],
   edit links: List<Link>,
