@@ -90,9 +90,9 @@ These are proved of the `Kernel`, whatever calls were made on it before:
 - `diagnosis.stall` is none exactly when one of the counter's producers is running. Otherwise it says truly that there are none, that they've all exited, or which of them are waiting.
 - `advance` and `exit` always end and never panic, given one of the kernel's own tasks and enough memory.
 
-The other calls are only proved for when they return. They check ids at run time, and panic at one that's out of range, or past 2^32 tasks, counters or queued thresholds. Nothing can tell that an id which is in range came from another kernel.
+The other calls are only proved for when they return. Their lookups are checked at run time, so they may panic at an id that's out of range, or past 2^32 tasks, counters or queued thresholds. Nothing can tell that an id which is in range came from another kernel.
 
-The proofs stop at the kernel and `stall`. So these are only tested, by examples and by comparing random runs with plain versions:
+Nothing is proved of a run of a `Plan`, or of finding circular waits. These are only tested, by examples and by comparing random runs with plain versions:
 - The order of the list that an advance returns, the order of `awaited`, and which reason a refusal gives.
 - A schedule follows its scripts, with the right producers and goals, and a failed wait ends its task.
 - A run without a schedule has the same report in every other way.
