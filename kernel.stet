@@ -49,7 +49,7 @@ Refusal is Shown {
 type Task {
   status: Status = :running,
   queued: Size = 0,  // While it waits, how many of its thresholds are still in a queue.
-  products: List<CounterId> = [],  // In rising order, for a binary search.
+  products: Set<CounterId> = Set(),
   asked: ProofOnly<List<Threshold>> = proof_only([]),  // All that it last blocked for.
 }
 
@@ -145,9 +145,7 @@ fn Kernel.enlist(edit self, task: TaskId, counter: CounterId) {
   proved require @counters[counter].live_producers > 0 or is_unasked(@tasks, counter)
   claim has_enlisted(old @counters, @counters, task, counter)
 
-  if @is_producer(task, counter) { return }
-  edit products = @tasks[task].products
-  products.insert(products.partition_point(other => other < counter), counter)
+  if not @tasks[task].products.add(counter) { return }
   edit product = @counters[counter]
   product.producers.push(task)
   if @tasks[task].status is not :exited {
@@ -167,8 +165,7 @@ pub fn Kernel.producers(self, counter: CounterId) -> [TaskId] {
 pub fn Kernel.is_producer(self, task: TaskId, counter: CounterId) -> Bool {
   claim result == (Int(counter) < @counters.size and @producers(counter).has(task))
 
-  products = @tasks[task].products
-  products.get(products.partition_point(other => other < counter)) == counter
+  @tasks[task].products.has(counter)
 }
 
 pub fn Kernel.value(self, counter: CounterId) -> Count { @counters[counter].value }
@@ -389,9 +386,14 @@ pub fn Kernel.exit(edit self, task: TaskId) -> List<TaskId> fails Refusal {
     invariant are_tallied(@tasks, @queues.requests)
     invariant are_queued(@tasks, @counters, @queues.requests)
     invariant are_enlisted(@tasks, @counters)
-    invariant are_counted_but_for(@tasks, @counters, task, (old @tasks)[Int(task)].products[i..])
+    invariant are_counted_but_for(
+      @tasks,
+      @counters,
+      task,
+      (old @tasks)[Int(task)].products.keys()[i..],
+    )
 
-    counter = @tasks[task].products[i]
+    counter = @tasks[task].products.key_at(i)
     spec before = @counters
     edit product = @counters[counter]
     product.live_producers -= 1

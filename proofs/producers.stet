@@ -3,23 +3,19 @@ part of kernel
 
 // A task's products and a counter's producers list the same pairs, once each.
 spec fn are_enlisted(tasks: [Task], counters: [Counter]) -> Bool {
-  (every task in tasks { is_rising(task.products) })
-    and (every i, task in tasks {
-      every product in task.products {
+  (every i, task in tasks {
+    every product: CounterId {
+      if task.products.has(product) {
         Int(product) < counters.size and any id in counters[Int(product)].producers { Int(id) == i }
       }
-    })
+    }
+  })
     and every i, counter in counters {
       has_no_repeats(counter.producers) and every id in counter.producers {
-        Int(id) < tasks.size and any product in tasks[Int(id)].products { Int(product) == i }
+        Int(id) < tasks.size
+          and any product: CounterId { Int(product) == i and tasks[Int(id)].products.has(product) }
       }
     }
-}
-
-spec fn is_rising(products: [CounterId]) -> Bool {
-  every j, later in products {
-    every i in 0..j { products[i] < later }
-  }
 }
 
 // Each counter's `live_producers` is the number of its producers that haven't exited.
