@@ -15,6 +15,23 @@ type LinkId = u32
 
 type Entry { count: Int, arrival: Int, task: TaskId, link: LinkId }
 
+// `peak` is the heap's largest size since it was last trimmed, which stands for the room that it
+// has.
+type Queue { heap: List<Entry> = [], peak: Size = 0 }
+
+// A queue this short keeps its room, so that a few waiters can come and go without allocating.
+const untrimmed_size = 8
+
+// Gives back a queue's spare room once three quarters of it are empty. A counter lasts as long as
+// its kernel, and would otherwise keep room for its largest crowd.
+fn Queue.trim(edit self) {
+  claim @heap == old @heap
+
+  if @peak <= untrimmed_size or @heap.size > @peak / 4 { return }
+  @heap.shrink_to_fit()
+  @peak = @heap.size
+}
+
 type Link {
   counter: CounterId,
   position: u32?,  // This is none once the entry has left its queue.
@@ -30,7 +47,7 @@ pub spec fn Request.is_due(self, counter: CounterId, limit: Int) -> Bool {
 }
 
 pub type WaitQueues {
-  heaps: SideTable<CounterId, List<Entry>> = SideTable.new(),
+  queues: SideTable<CounterId, Queue> = SideTable.new(),
   chains: SideTable<TaskId, LinkId?> = SideTable.new(),
   links: List<Link> = [],
   first_spare: LinkId? = none,
@@ -40,8 +57,8 @@ pub type WaitQueues {
   pub readonly requests: ProofOnly<List<List<Request>>> = proof_only([]),
   spares: ProofOnly<List<Int>> = proof_only([]),
 }
-  claim every heap in @heaps.items { is_ordered(heap) }
-  claim are_indexed(@heaps.items, @links)
+  claim every queue in @queues.items { is_ordered(queue.heap) }
+  claim are_indexed(@queues.items, @links)
   claim are_requested(@links, @requests)
   claim are_chained(@chains.items, @links, @requests)
   claim are_spare(@first_spare, @links, @spares)
@@ -49,7 +66,7 @@ pub type WaitQueues {
     every request in own { request.arrival < @arrivals }
   }
 
-pub spec fn WaitQueues.counter_count(self) -> Int { @heaps.items.size }
+pub spec fn WaitQueues.counter_count(self) -> Int { @queues.items.size }
 
 pub fn WaitQueues.new() -> WaitQueues {
   claim result.requests.size == 0
@@ -60,7 +77,7 @@ pub fn WaitQueues.new() -> WaitQueues {
 pub fn WaitQueues.add_counter(edit self) {
   claim @requests == old @requests and @counter_count() == (old self).counter_count() + 1
 
-  @heaps.push([])
+  @queues.push(Queue {})
 }
 
 pub fn WaitQueues.add_task(edit self) {
@@ -95,9 +112,10 @@ pub fn WaitQueues.enqueue(edit self, task: TaskId, threshold: Threshold) {
   entry = Entry { count: threshold.count, arrival: @arrivals, task, link }
   @arrivals += 1
 
-  edit heap = @heaps[threshold.counter]
-  heap.push(entry)
-  sift_up(edit heap, edit @links, heap.size - 1, entry)
+  edit queue = @queues[threshold.counter]
+  queue.heap.push(entry)
+  queue.peak = max(queue.peak, queue.heap.size)
+  sift_up(edit queue.heap, edit @links, queue.heap.size - 1, entry)
 }
 
 fn WaitQueues.store_link(edit self, link: Link) -> LinkId {
@@ -139,7 +157,7 @@ pub fn WaitQueues.pop_up_to(edit self, counter: CounterId, limit: Int) -> TaskId
     }
   }
 
-  edit heap = @heaps[counter]
+  edit heap = @queues[counter].heap
   prove every position, entry in heap { is_no_later(heap[0], entry) } by {
     top_is_first(heap, position)
   }
@@ -148,6 +166,7 @@ pub fn WaitQueues.pop_up_to(edit self, counter: CounterId, limit: Int) -> TaskId
   task = heap[0].task
   spec rank = @links[heap[0].link].role.rank
   remove(edit heap, edit @links, 0)
+  @queues[counter].trim()
   @requests = proof_only(@requests.with_item_at(Int(task), popped(@requests[Int(task)], rank)))
   task
 }
@@ -161,14 +180,18 @@ pub fn WaitQueues.withdraw(edit self, task: TaskId) {
 
   var next = @chains[task].take()
   while next is some(id) {
-    invariant are_indexed(@heaps.items, @links)
+    invariant are_indexed(@queues.items, @links)
     invariant are_requested(@links, @requests)
     invariant are_chained(@chains.items.with_item_at(Int(task), next), @links, @requests)
     invariant are_spare(@first_spare, @links, @spares)
     decreases @requests[Int(task)].size
 
     link = @links[id]
-    if link.position is some(position) { remove(edit @heaps[link.counter], edit @links, position) }
+    if link.position is some(position) {
+      remove(edit @queues[link.counter].heap, edit @links, position)
+      @queues[link.counter].trim()
+    }
+
     next = link.next
     @links[id].next = @first_spare
     @links[id].role = proof_only(Role { ..link.role, rank: @spares.size, is_spare: true })
@@ -194,7 +217,7 @@ pub fn WaitQueues.queued_for(self, task: TaskId) -> List<Threshold> {
     if link.position is some(position) {
       thresholds.push(Threshold {
         counter: link.counter,
-        count: @heaps[link.counter][position].count,
+        count: @queues[link.counter].heap[position].count,
       })
     }
 

@@ -58,5 +58,5 @@ test "a steady turnover of waits needs no more memory" {
     queues.withdraw(task)
   }
 
-  expect queues.links.size == 2 and queues.heaps.items.all(heap => heap.is_empty())
+  expect queues.links.size == 2 and queues.queues.items.all(queue => queue.heap.is_empty())
 }

@@ -83,9 +83,9 @@ spec fn is_indexed(heap: [Entry], links: [Link], counter: Int) -> Bool {
   is_indexed_around(heap, links, counter, hole: -1, loose: -1)
 }
 
-spec fn are_indexed(heaps: [List<Entry>], links: [Link]) -> Bool {
-  (every counter, heap in heaps { is_indexed(heap, links, counter) })
-    and every link in links { link.position is none or Int(link.counter) < heaps.size }
+spec fn are_indexed(queues: [Queue], links: [Link]) -> Bool {
+  (every counter, queue in queues { is_indexed(queue.heap, links, counter) })
+    and every link in links { link.position is none or Int(link.counter) < queues.size }
 }
 
 // Only the positions in one counter's queue changed, and only the loose link joined it or left it.
