@@ -1,5 +1,6 @@
 // Checks that work grows about as fast as the input does. It counts the test runner's steps and not
 // time, so a slow or busy machine gets the same result.
+import eventcount { Plan, Step }
 import random
 import runtime
 import ../kernel { CounterId, Kernel, Mode, TaskId, Threshold }
@@ -77,5 +78,18 @@ test "no call gets slow as a kernel grows, in any order" (earlier: [Sweep; 2], t
     for _ in 0..size { _ = kernel.add_counter([kernel.add_task()]) }
     for sweep in earlier { _ = sweep.run(edit kernel, size) }
     timed.run(edit kernel, size)
+  })
+}
+
+test "a script can hold many tickets and skip many loops" {
+  expect_modest_growth(size => {
+    var plan = Plan(), script = List<Step>()
+    made = plan.add_counter("made")
+    for _ in 0..size {
+      script.push(:take_ticket(plan.add_sequencer("door")))
+      script.push(:repeat(0, [:advance(made, 1)]))
+    }
+
+    steps_of(() => { plan.add_task("visitor", script) })
   })
 }
