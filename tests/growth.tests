@@ -1,6 +1,6 @@
 // Checks that work grows about as fast as the input does. It counts the test runner's steps and not
 // time, so a slow or busy machine gets the same result.
-import eventcount { Plan, Step }
+import eventcount { Plan, SequencerId, Step, at, at_ticket }
 import random
 import runtime
 import ../kernel { CounterId, Kernel, Mode, TaskId, Threshold }
@@ -91,5 +91,41 @@ test "a script can hold many tickets and skip many loops" {
     }
 
     steps_of(() => { plan.add_task("visitor", script) })
+  })
+}
+
+type Kind = advance | take_ticket | wait_all | wait_any
+
+// A step that may be inside a `repeat`. Its waits are met at once, so that the whole script runs.
+data Piece { kind: Kind, times: Times? }
+
+type Times = Int where 0 <= it <= 2
+
+fn Piece.step(self, counter: CounterId, sequencer: SequencerId) -> Step {
+  step: Step = match @kind {
+    :advance => :advance(counter, 1)
+    :take_ticket => :take_ticket(sequencer)
+    :wait_all => :wait_all([at_ticket(counter, sequencer, scale: 0)])
+    :wait_any => :wait_any([at(counter, 1), at(counter, 0)])
+  }
+
+  if @times is some(times) { :repeat(times, [step]) } else { step }
+}
+
+// Each verse of the script has a counter and a sequencer of its own.
+test "no step gets slow to add or run as its script grows" (verse: [Piece; 2]) {
+  expect_modest_growth(size => {
+    var plan = Plan(), script = List<Step>()
+    for _ in 0..size {
+      counter = plan.add_counter("made")
+      sequencer = plan.add_sequencer("door")
+      script.push(:take_ticket(sequencer))
+      for piece in verse { script.push(piece.step(counter, sequencer)) }
+    }
+
+    steps_of(() => {
+      plan.add_task("singer", script)
+      expect plan.run().all_finished()
+    })
   })
 }
