@@ -228,3 +228,23 @@ test "a script can't use a ticket that it hasn't taken" {
   expect plan.add_task("a", [wait, :take_ticket(door)]) fails :ticket_not_taken(_)
   expect plan.add_task("a", [:repeat(0, [:take_ticket(door)]), wait]) fails :ticket_not_taken(_)
 }
+
+test "a loop that never runs forgets the tickets that it would take, and no others" {
+  var plan = Plan()
+  left = plan.add_counter("left")
+  doors = List.filled_by(4, _ => plan.add_sequencer("door"))
+  take_all = doors.map(door => Step.take_ticket(door))
+  use_all = Step.wait_all(doors.map(door => at_ticket(left, door)))
+  door = doors[each(0..4)]
+  script: List<Step> = [
+    :take_ticket(doors[2]),
+    :take_ticket(doors[0]),
+    :repeat(0, take_all + [use_all]),
+    :wait_all([at_ticket(left, door)]),
+  ]
+  if door == doors[0] or door == doors[2] {
+    expect plan.add_task("a", script) succeeds
+  } else {
+    expect plan.add_task("a", script) fails error and error == :ticket_not_taken(door)
+  }
+}

@@ -121,9 +121,11 @@ fn Code.check(self, steps: [Step], edit tickets: Set<SequencerId>, is_in_repeat:
         }
       }
       :repeat(0, body) => {
-        // The steps after it can't use the tickets of a loop that never runs.
-        var inner_tickets = copy tickets
-        @check(body, edit inner_tickets, is_in_repeat: true)
+        held = tickets.size
+        @check(body, edit tickets, is_in_repeat: true)
+
+        // The steps after it can't use the tickets of a loop that never runs. They were added last.
+        for i in reverse held..tickets.size { tickets.swap_remove(tickets.key_at(i)) }
       }
       :repeat(_, body) => @check(body, edit tickets, is_in_repeat: true)
     }
