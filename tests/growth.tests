@@ -129,3 +129,25 @@ test "no step gets slow to add or run as its script grows" (verse: [Piece; 2]) {
     })
   })
 }
+
+// Every worker has the same mistake, and waits for its own result before it has made it. It also
+// waits for a neighbor, so each circle only stands apart once the one beside it has.
+test "a row of workers that each wait for themselves is reported promptly" {
+  expect_modest_growth(size => {
+    var plan = Plan()
+    borders = List.filled_by(size, _ => plan.add_counter("border"))
+    idle = plan.add_counter("idle")
+    plan.add_task("feeder", [:wait_all([at(idle, 1)]), :advance(idle, 1), :advance(borders[0], 1)])
+    for i, border in borders {
+      own = plan.add_counter("result")
+      var script: List<Step> = [:wait_all([at(own, 1), at(border, 1)]), :advance(own, 1)]
+      for neighbor in [i - 1, i + 1] {
+        if borders.get(neighbor) is some(counter) { script.push(:advance(counter, 1)) }
+      }
+
+      plan.add_task("worker", script)
+    }
+
+    steps_of(() => { expect plan.run().circular_waits.size == size + 1 })
+  })
+}
