@@ -3,6 +3,7 @@
 import eventcount { Plan, SequencerId, Step, at, at_ticket }
 import random
 import runtime
+import ../diagnosis
 import ../kernel { CounterId, Kernel, Mode, TaskId, Threshold }
 
 const small = 250
@@ -150,4 +151,47 @@ test "a row of workers that each wait for themselves is reported promptly" {
 
     steps_of(() => { expect plan.run().circular_waits.size == size + 1 })
   })
+}
+
+// A row of like workers, each of which waits for two counters. `sources` has each counter's
+// producers, by how far along the row they are. Past either end is a task that's running.
+data Row { mode: Mode, sources: [List<Int>; 2], has_supervisor: Bool }
+
+fn Row.kernel(self, size: Int) -> Kernel {
+  var kernel = Kernel(), all_inputs = List<Threshold>()
+  outsider = kernel.add_task()
+  supervisor = kernel.add_task()
+  order = Threshold { counter: kernel.add_counter([supervisor]), count: 1 }
+  workers = List.filled_by(size, _ => kernel.add_task())
+  for i, worker in workers {
+    var inputs = @sources.map(offsets => Threshold {
+      counter: kernel.add_counter(offsets.map(offset => workers.get(i + offset) else outsider)),
+      count: 1,
+    })
+
+    all_inputs.extend(inputs)
+    if @has_supervisor { inputs.push(order) }
+    _ = kernel.wait(worker, @mode, inputs)
+  }
+
+  if @has_supervisor { _ = kernel.wait(supervisor, :all_of, all_inputs) }
+  kernel
+}
+
+fn Row.steps_per_worker(self, size: Int) -> Int {
+  kernel = @kernel(size)
+  steps_of(() => { _ = diagnosis.circular_waits(kernel) }) / size
+}
+
+const neighborhoods: List<List<Int>> = [[-1], [0], [1], [-1, 0], [-1, 1], [0, 1], [-1, 0, 1]]
+
+// A worker's share may grow with the square root of the row's size, which is four times here.
+test "no row of like workers takes quadratic time to search for circular waits" {
+  row = Row {
+    mode: each(Mode.all),
+    sources: [each(neighborhoods), each(neighborhoods)],
+    has_supervisor: each(false, true),
+  }
+
+  expect row.steps_per_worker(800) <= 5 * row.steps_per_worker(50)
 }
