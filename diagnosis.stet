@@ -49,8 +49,9 @@ pub data CircularWait {
 // group isn't part of it.
 //
 // A cycle of waits isn't enough, since another producer or another choice in an `any_of` may break
-// it. So this drops whatever has a way out of its cycles, and looks again until nothing does. Each
-// pass takes linear time. Two usually do, but a contrived tangle can need one for every few tasks.
+// it. So this drops whatever has a way out of its cycles, and looks again until nothing does.
+// That usually takes linear time, and for n thresholds and producers, at worst n times the square
+// root of n.
 pub fn circular_waits(kernel: Kernel) -> List<CircularWait> {
   var waits = WaitGraph(kernel)
   while waits.drop_escapes() { waits.regroup() }
@@ -70,7 +71,8 @@ type WaitGraph {
   edges: Graph,
   back_edges: Graph,
   needs_all: List<Bool>,  // For any other node, one successor is enough to let it go on.
-  groups: List<Int?>,     // Nodes that are on cycles together share a label. The rest are dropped.
+  groups: List<Int?>,  // Nodes that are on cycles together share a label. The rest are dropped.
+  edges_inside: List<Int> = [],  // During a pass, how many of a node's edges stay in its group.
 }
 
 fn counter_node(kernel: Kernel, counter: CounterId) -> Int { kernel.task_count() + Int(counter) }
@@ -101,29 +103,70 @@ fn WaitGraph.are_together(self, a: Int, b: Int) -> Bool {
   @groups[a] is not none and @groups[a] == @groups[b]
 }
 
-// Drops each node that could go on if everything outside its group did, and then those that could
-// follow it. Returns whether there were any.
+// Whether a node could go on if everything outside its group did.
+fn WaitGraph.can_escape(self, node: Int) -> Bool {
+  needed_inside = if @needs_all[node] { 1 } else { @edges.successors(node).size }
+  @groups[node] is not none and @edges_inside[node] < needed_inside
+}
+
+// Drops each node that can escape, and then those that could follow it. Returns whether there were
+// any.
+//
+// A drop can cut off a pocket of its group, which is then a way out for the rest. `regroup` would
+// find that too, but it would take a pass for each pocket in a row of them.
 fn WaitGraph.drop_escapes(edit self) -> Bool {
-  var edges_inside = List.filled_by(
+  @edges_inside = List.filled_by(
     @groups.size,
     node => @edges.successors(node).count(next => @are_together(node, next)),
   )
-  var suspects = List.filled_by(@groups.size, node => node), has_dropped = false
+  var suspects = List.filled_by(@groups.size, node => node).filter(node => @can_escape(node))
+  if suspects.is_empty() { return false }
+
+  var allowance = @edges.targets.size, unused_label = @groups.size
   while suspects.pop() is some(node) {
-    needed_inside = if @needs_all[node] { 1 } else { @edges.successors(node).size }
-    if @groups[node] is none or edges_inside[node] >= needed_inside { continue }
-
-    for previous in @back_edges.successors(node) {
-      if not @are_together(previous, node) { continue }
-      edges_inside[previous] -= 1
-      suspects.push(previous)
+    if @can_escape(node) {
+      @move([node], to: none, edit suspects)
+    } else if @groups[node] is not none and @small_pocket(node, edit allowance) is some(pocket) {
+      @move(pocket, to: unused_label, edit suspects)
+      unused_label += 1
     }
-
-    @groups[node] = none
-    has_dropped = true
   }
 
-  has_dropped
+  true
+}
+
+// All that a node leads to within its group, or none if that's too much to search. A search follows
+// at most the square root of the graph's edges, and takes them out of its pass's allowance. So a
+// pass leaves a pocket to the next one only if it's large or many edges were cut, and neither can
+// happen often.
+fn WaitGraph.small_pocket(self, start: Int, edit allowance: Int) -> List<Int>? {
+  floor = max(allowance - @edges.targets.size.isqrt(), 0)
+  var pocket = Set.of([start]), searched = 0
+  while searched < pocket.size {
+    for next in @edges.successors(pocket.key_at(searched)) {
+      if allowance == floor { return none }
+      allowance -= 1
+      if @are_together(start, next) { pocket.add(next) }
+    }
+
+    searched += 1
+  }
+
+  pocket.into_list()
+}
+
+// Takes some nodes out of the group that they share. Those that are left and led to them become
+// suspects.
+fn WaitGraph.move(edit self, nodes: [Int], to: Int?, edit suspects: List<Int>) {
+  from = @groups[nodes[0]]
+  for node in nodes { @groups[node] = to }
+  for node in nodes {
+    for previous in @back_edges.successors(node) {
+      if @groups[previous] != from { continue }
+      @edges_inside[previous] -= 1
+      suspects.push(previous)
+    }
+  }
 }
 
 // Dropping nodes can split a group.

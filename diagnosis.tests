@@ -113,3 +113,15 @@ test "the groups are those of the definition, and each cycle is real" (seed: u64
     tangle.model().expect_circular_waits(circular_waits(tangle.kernel()))
   }
 }
+
+// A pocket is only searched for if it's small beside the whole graph. A running task that produces
+// many counters makes the graph larger, and changes no group.
+test "the groups are the same when there's room to search for pockets" (seed: u64) {
+  var rng = random.new(seed)
+  for _ in 0..30 {
+    var tangle = random_tangle(edit rng)
+    tangle.producers.grow_by(rng.below(200), [tangle.waits.size])
+    tangle.waits.push((:all_of, []))
+    tangle.model().expect_circular_waits(circular_waits(tangle.kernel()))
+  }
+}

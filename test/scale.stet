@@ -2,6 +2,7 @@
 // prints the time. At this size, anything that searched all the waiters would run for hours.
 import eventcount { Options, Plan, Report, Step, Threshold, at, at_round, at_ticket }
 import random
+import ../diagnosis
 import ../kernel { Kernel }
 
 const size = 1_000_000
@@ -105,6 +106,23 @@ fn chain_of_choices() -> Bool {
   plan.run().circular_waits is [circle] and circle.tasks == [first]
 }
 
+// Each task waits for itself, and for either of its neighbors. The first also has a neighbor that
+// is running, so the circles come apart one at a time from that end.
+fn row_of_circles() -> Bool {
+  var kernel = Kernel()
+  tasks = List.filled_by(size + 1, _ => kernel.add_task())
+  for i in 1..=size {
+    own = kernel.add_counter([tasks[i]])
+    border = kernel.add_counter([tasks[i - 1], tasks[min(i + 1, size)]])
+    _ = kernel.wait(tasks[i], :all_of, [own, border].map(counter => Threshold {
+      counter,
+      count: 1,
+    }))
+  }
+
+  diagnosis.circular_waits(kernel).size == size
+}
+
 fn timed<E>(name: Str, is_right: fn() -> Bool fails E) fails E {
   start = Clock.monotonic()
   if not is_right() { panic("{name} gave a wrong answer") }
@@ -120,4 +138,5 @@ fn main() {
   timed("failing chain", failing_chain)
   timed("ring", ring)
   timed("chain of choices", chain_of_choices)
+  timed("row of circles", row_of_circles)
 }

@@ -155,26 +155,29 @@ test "a row of workers that each wait for themselves is reported promptly" {
 
 // A row of like workers, each of which waits for two counters. `sources` has each counter's
 // producers, by how far along the row they are. Past either end is a task that's running.
-data Row { mode: Mode, sources: [List<Int>; 2], has_supervisor: Bool }
+// Supervisors wait for all the counters, and also produce each worker's second one.
+data Row { mode: Mode, sources: [List<Int>; 2], is_supervised: Bool }
 
 fn Row.kernel(self, size: Int) -> Kernel {
   var kernel = Kernel(), all_inputs = List<Threshold>()
   outsider = kernel.add_task()
-  supervisor = kernel.add_task()
-  order = Threshold { counter: kernel.add_counter([supervisor]), count: 1 }
+  first = kernel.add_task()
   workers = List.filled_by(size, _ => kernel.add_task())
+
+  // The search meets one of these before a worker, and one after.
+  supervisors: List<TaskId> = if @is_supervised { [first, kernel.add_task()] } else { [] }
   for i, worker in workers {
-    var inputs = @sources.map(offsets => Threshold {
+    inputs = @sources.map(offsets => Threshold {
       counter: kernel.add_counter(offsets.map(offset => workers.get(i + offset) else outsider)),
       count: 1,
     })
 
+    for supervisor in supervisors { kernel.add_producer(supervisor, inputs[1].counter) }
     all_inputs.extend(inputs)
-    if @has_supervisor { inputs.push(order) }
     _ = kernel.wait(worker, @mode, inputs)
   }
 
-  if @has_supervisor { _ = kernel.wait(supervisor, :all_of, all_inputs) }
+  for supervisor in supervisors { _ = kernel.wait(supervisor, :all_of, all_inputs) }
   kernel
 }
 
@@ -190,8 +193,30 @@ test "no row of like workers takes quadratic time to search for circular waits" 
   row = Row {
     mode: each(Mode.all),
     sources: [each(neighborhoods), each(neighborhoods)],
-    has_supervisor: each(false, true),
+    is_supervised: each(false, true),
   }
 
   expect row.steps_per_worker(800) <= 5 * row.steps_per_worker(50)
+}
+
+// Each task waits for two counters from the next. If an outsider also produces one of them, every
+// task is searched from, but there's no pocket to find.
+fn steps_for_ring(has_outsider: Bool) -> Int {
+  var kernel = Kernel()
+  outsider = kernel.add_task()
+  ring = List.filled_by(large, _ => kernel.add_task())
+  for i, task in ring {
+    next = ring[(i + 1) % large]
+    other = if has_outsider { outsider } else { next }
+    counters = [kernel.add_counter([next]), kernel.add_counter([next, other])]
+    _ = kernel.wait(task, :all_of, counters.map(counter => Threshold { counter, count: 1 }))
+  }
+
+  steps_of(() => {
+    expect diagnosis.circular_waits(kernel).map(each => each.tasks) == [ring]
+  })
+}
+
+test "fruitless searches for pockets cost no more than a pass or two" {
+  expect steps_for_ring(has_outsider: true) <= 3 * steps_for_ring(has_outsider: false)
 }
