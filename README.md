@@ -69,10 +69,12 @@ test "the consumer gets item fifty, but never item sixty" {
   expect diagnosis.circular_waits(kernel) == []
 }
 ```
-Use an id only with the kernel or the plan that gave it out. Ids aren't reused, so a kernel keeps a small record of each task that has exited.
+Use an id only with the kernel or the plan that gave it out. Ids aren't reused, so a kernel keeps a small record of each task that has exited, and of each counter that has closed.
 
 ## Speed
-Each counter keeps its waiters in a heap, so each threshold takes logarithmic time to add, meet or withdraw, and an advance that meets none takes constant time. Finding circular waits usually takes two linear passes, though a contrived tangle of nested circles can make it quadratic.
+Each counter keeps its waiters in a heap, so each threshold takes logarithmic time to add, meet or withdraw, and an advance that meets none takes constant time. A queue gives back its memory as it empties.
+
+`diagnosis` starts afresh at each call, so ask it when work has stalled, and not after every step. `stall` looks at all of a counter's producers, and `circular_waits` at the whole kernel, including the tasks that have exited. That usually takes linear time, and at worst n√n. A hundred thousand circles, all tied to one supervisor, take about four seconds.
 
 In test/scale.stet, eight stages pass on a million items in about half a second, or 30 ns a step. A million tasks take about a second to build and run, whether they queue for one lock, fail in a chain or wait in one great circle.
 
@@ -100,3 +102,4 @@ Nothing is proved of a run of a `Plan`, or of finding circular waits. These are 
 - The circular waits are the same as those found by trying every set of tasks, and each cycle is made of real waits, with their counts.
 - The words of a schedule and of an explanation, and the task and the counter that an error names. These have only examples.
 - An advance doesn't search the waiters that it leaves alone, even when there are a million.
+- The rest of what's said above about speed and memory.
