@@ -32,6 +32,7 @@ pub type Status = running | waiting(Mode) | exited
 pub type Refusal =
   | not_running(TaskId)
   | not_a_producer(TaskId, CounterId)
+  | released(TaskId, CounterId)
   | closed(CounterId)
   | overflow(CounterId)
 
@@ -40,6 +41,7 @@ Refusal is Shown {
     match self {
       :not_running(task) => "task {Int(task)} isn't running"
       :not_a_producer(task, counter) => "task {Int(task)} doesn't produce counter {Int(counter)}"
+      :released(task, counter) => "task {Int(task)} has released counter {Int(counter)}"
       :closed(counter) => "counter {Int(counter)} has reached its final value"
       :overflow(counter) => "counter {Int(counter)} would pass the largest Int"
     }
@@ -55,7 +57,7 @@ type Task {
 
 type Counter {
   value: Count = 0,
-  live_producers: Size = 0,
+  live_producers: Size = 0,  // How many have neither released it nor exited.
   producers: List<TaskId> = [],
   live: ProofOnly<SpecSet<TaskId>> = proof_only(SpecSet<TaskId>()),
 }
@@ -67,6 +69,9 @@ pub type Kernel {
   counters: List<Counter> = [],
   next_tickets: List<Count> = [],
   queues: WaitQueues = WaitQueues.new(),
+
+  // One set for the whole kernel costs nothing to the tasks and counters that have no release.
+  releases: Set<(TaskId, CounterId)> = Set(),
 }
   // No task is ever left waiting for what has already happened, or for what never can.
   claim every task in @tasks {
@@ -85,12 +90,13 @@ pub type Kernel {
   claim every pub method except [wait] {
     every i, task in old @tasks { @tasks[i].asked == task.asked }
   }
-  claim every pub method except [wait, advance, exit] {
+  claim every pub method except [wait, advance, release, exit] {
     every i, task in old @tasks { @tasks[i].status == task.status }
   }
   claim every pub method except [advance] {
     every i, counter in old @counters { @counters[i].value == counter.value }
   }
+  claim every pub method except [release] { identical(@releases, old @releases) }
   // Counters and tickets never go back.
   claim every pub method { counters_only_rose(old @counters, @counters) }
   claim every pub method except [take_ticket] {
@@ -130,13 +136,14 @@ pub fn Kernel.add_counter(edit self, producers: [TaskId]) -> CounterId {
 }
 
 // Gives a counter another producer. A closed counter can't be reopened, since waits may already
-// have failed on its final value.
+// have failed on its final value. Nor can a task take back its release.
 pub fn Kernel.add_producer(edit self, task: TaskId, counter: CounterId) fails Refusal {
-  claim fails == (old self).is_closed(counter)
+  claim fails == ((old self).is_closed(counter) or (old self).has_released(task, counter))
   claim if succeeds { has_enlisted(old @counters, @counters, task, counter) }
   claim if fails { identical(self, old self) }
 
   if @is_closed(counter) { fail :closed(counter) }
+  if @has_released(task, counter) { fail :released(task, counter) }
   @enlist(task, counter)
 }
 
@@ -154,8 +161,8 @@ fn Kernel.enlist(edit self, task: TaskId, counter: CounterId) {
   }
 }
 
-// All of a counter's producers, including those that have exited, in the order that they were
-// added.
+// All of a counter's producers, including those that have released it or exited, in the order that
+// they were added.
 pub fn Kernel.producers(self, counter: CounterId) -> [TaskId] {
   claim result == @counters[counter].producers and has_no_repeats(result)
 
@@ -168,11 +175,17 @@ pub fn Kernel.is_producer(self, task: TaskId, counter: CounterId) -> Bool {
   @tasks[task].products.has(counter)
 }
 
+pub fn Kernel.has_released(self, task: TaskId, counter: CounterId) -> Bool {
+  @releases.has((task, counter))
+}
+
 pub fn Kernel.value(self, counter: CounterId) -> Count { @counters[counter].value }
 
-// Whether all of a counter's producers have exited, so that its value is final.
+// Whether all of a counter's producers have released it or exited, so that its value is final.
 pub fn Kernel.is_closed(self, counter: CounterId) -> Bool {
-  claim result == every task in @producers(counter) { @status(task) is :exited }
+  claim result == every task in @producers(counter) {
+    @has_released(task, counter) or @status(task) is :exited
+  }
 
   @counters[counter].live_producers == 0
 }
@@ -190,8 +203,9 @@ pub fn Kernel.is_out_of_reach(self, threshold: Threshold) -> Bool {
   @is_closed(threshold.counter) and not @is_met(threshold)
 }
 
-// Has a running task wait for all or any of some thresholds. If it's blocked, the `advance` or the
-// `exit` that ends the wait will return it. All of no thresholds are met, and any of none fails.
+// Has a running task wait for all or any of some thresholds. If it's blocked, the `advance`,
+// `release` or `exit` that ends the wait will return it. All of no thresholds are met, and any of
+// none fails.
 pub fn Kernel.wait(edit self, task: TaskId, mode: Mode, thresholds: [Threshold]) -> Verdict
     fails Refusal {
   claim succeeds == ((old self).status(task) is :running)
@@ -276,6 +290,7 @@ pub fn Kernel.advance(
   claim succeeds
     == ((old self).status(task) is :running
       and (old self).is_producer(task, counter)
+      and not (old self).has_released(task, counter)
       and (old self).value(counter) + amount <= Int.max_value())
 
   claim if succeeds { @value(counter) == (old self).value(counter) + amount }
@@ -292,8 +307,7 @@ pub fn Kernel.advance(
 
   claim if fails { identical(self, old self) }
 
-  if @status(task) is not :running { fail :not_running(task) }
-  if not @is_producer(task, counter) { fail :not_a_producer(task, counter) }
+  @check_running_producer(task, counter)
   value = @value(counter).checked_add(amount) else fail :overflow(counter)
   @counters[counter].value = value
   drain(
@@ -305,6 +319,12 @@ pub fn Kernel.advance(
     proof_only(old @counters),
     proof_only(@counters),
   )
+}
+
+fn Kernel.check_running_producer(self, task: TaskId, counter: CounterId) fails Refusal {
+  if @status(task) is not :running { fail :not_running(task) }
+  if not @is_producer(task, counter) { fail :not_a_producer(task, counter) }
+  if @has_released(task, counter) { fail :released(task, counter) }
 }
 
 // Takes the thresholds up to `limit` out of a counter's queue, and returns the tasks whose waits
@@ -363,6 +383,43 @@ fn drain(
   woken
 }
 
+// Lets a running producer give up one counter for good, and carry on. For that counter, this counts
+// as its exit. Returns the tasks whose waits can no longer be met, as `exit` does.
+pub fn Kernel.release(edit self, task: TaskId, counter: CounterId) -> List<TaskId> fails Refusal {
+  require Int(task) < @tasks.size
+
+  @check_running_producer(task, counter)
+  @releases.add((task, counter))
+  retire(edit @tasks, edit @counters, edit @queues, task, counter)
+}
+
+// Takes a task out of a counter's live producers. If that closes the counter, it returns the tasks
+// whose waits fail.
+fn retire(
+  edit tasks: List<Task>,
+  edit counters: List<Counter>,
+  edit queues: WaitQueues,
+  task: TaskId,
+  counter: CounterId,
+) -> List<TaskId> {
+  spec before = counters
+  edit product = counters[Int(counter)]
+  product.live_producers -= 1
+  product.live = proof_only(product.live.without(task))
+  if product.live_producers > 0 { return [] }
+
+  // Whatever is still queued is beyond the final value, since advances took out the rest.
+  drain(
+    edit tasks,
+    edit queues,
+    counter,
+    limit: Int.max_value(),
+    decisive_for: :all_of,
+    proof_only(before),
+    proof_only(counters),
+  )
+}
+
 // Ends a task, even one that's waiting, and closes each counter whose last producer it was. Returns
 // the tasks whose waits can no longer be met. Those waits have failed, and their tasks are running.
 pub fn Kernel.exit(edit self, task: TaskId) -> List<TaskId> fails Refusal {
@@ -394,22 +451,8 @@ pub fn Kernel.exit(edit self, task: TaskId) -> List<TaskId> fails Refusal {
     )
 
     counter = @tasks[task].products.key_at(i)
-    spec before = @counters
-    edit product = @counters[counter]
-    product.live_producers -= 1
-    product.live = proof_only(product.live.without(task))
-    if product.live_producers > 0 { continue }
-
-    // Whatever is still queued is beyond the final value, since advances took out the rest.
-    lost = drain(
-      edit @tasks,
-      edit @queues,
-      counter,
-      limit: Int.max_value(),
-      decisive_for: :all_of,
-      proof_only(before),
-      proof_only(@counters),
-    )
+    if @releases.has((task, counter)) { continue }
+    lost = retire(edit @tasks, edit @counters, edit @queues, task, counter)
     proof no_repeats_join(failed, lost)
     failed.append(lost)
   }

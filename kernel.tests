@@ -163,3 +163,35 @@ test "a wait that nothing could end doesn't block" {
   expect kernel.wait(ann, :any_of, []) == :failed
   expect kernel.wait(ann, :all_of, []) == :met
 }
+
+test "a release counts as an exit for one counter, and can't be taken back" {
+  var kernel = Kernel()
+  [a, b, x, y] = List.filled_by(4, _ => kernel.add_task()) else panic("there are four")
+  c = kernel.add_counter([a, b])
+  d = kernel.add_counter([a])
+  _ = kernel.advance(a, c, 3)
+  expect kernel.release(x, c) fails :not_a_producer(_, _)
+  _ = kernel.wait(x, :all_of, [Threshold { counter: c, count: 5 }])
+  both = [Threshold { counter: c, count: 3 }, Threshold { counter: d, count: 1 }]
+  _ = kernel.wait(y, :all_of, both)
+  expect kernel.release(x, c) fails :not_running(_)
+  expect kernel.release(b, d) fails :not_a_producer(_, _)
+
+  expect kernel.release(a, c) == [] and not kernel.is_closed(c)
+  expect kernel.advance(a, c) fails refusal and "{refusal}" == "task 0 has released counter 0"
+  expect kernel.release(a, c) fails refusal and refusal == :released(a, c)
+  expect kernel.add_producer(a, c) fails refusal and refusal == :released(a, c)
+
+  expect kernel.release(b, c) == [x]
+  expect kernel.is_closed(c) and kernel.value(c) == 3 and kernel.producers(c) == [a, b]
+  expect kernel.advance(a, d) == [y]
+}
+
+test "a producer that releases a counter and then exits is only counted out once" {
+  var kernel = workshop()
+  made = CounterId(0)
+  kernel.add_producer(nut_maker, made)
+  _ = kernel.wait(ann, :all_of, [bolts(1)])
+  expect kernel.release(bolt_maker, made) == [] and kernel.exit(bolt_maker) == []
+  expect kernel.exit(nut_maker) == [ann]
+}

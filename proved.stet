@@ -10,6 +10,7 @@ pub type Call =
   | take_ticket(SequencerId)
   | wait(TaskId, Mode, List<Threshold>)
   | advance(TaskId, CounterId, Count)
+  | release(TaskId, CounterId)
   | exit(TaskId)
 
 // Whatever happens between them, a sequencer's tickets are consecutive, and no two are the same.
@@ -36,6 +37,7 @@ pub fn tickets_during(edit kernel: Kernel, sequencer: SequencerId, calls: [Call]
       :advance(task, counter, amount) => _ = kernel.advance(task, counter, amount) catch _ {
         continue
       }
+      :release(task, counter) => _ = kernel.release(task, counter) catch _ { continue }
       :exit(task) => _ = kernel.exit(task) catch _ { continue }
     }
   }

@@ -9,6 +9,7 @@ pub data Model {
   values: List<Int> = [],
   producers: List<List<TaskId>> = [],
   exited: List<TaskId> = [],
+  released: List<(TaskId, CounterId)> = [],
   waits: List<Wait> = [],  // In the order that they began.
 }
 
@@ -19,7 +20,9 @@ pub fn Model.status(self, task: TaskId) -> Status {
 }
 
 pub fn Model.live_producers(self, counter: CounterId) -> List<TaskId> {
-  @producers[Int(counter)].filter(task => not @exited.has(task))
+  @producers[Int(counter)].filter(
+    task => not @exited.has(task) and not @released.has((task, counter))
+  )
 }
 
 pub fn Model.is_met(self, threshold: Threshold) -> Bool {
@@ -62,6 +65,11 @@ pub fn Model.advance(edit self, counter: CounterId, amount: Int) -> List<TaskId>
   }
 
   woken
+}
+
+pub fn Model.release(edit self, task: TaskId, counter: CounterId) -> List<TaskId> {
+  @released.push((task, counter))
+  @end_waits(:failed)
 }
 
 pub fn Model.exit(edit self, task: TaskId) -> List<TaskId> {

@@ -1,6 +1,6 @@
 // Makes the same random calls on a kernel and on the model, including calls that must be refused.
 import random { Rng }
-import ../kernel { CounterId, Kernel, Mode, TaskId, Threshold }
+import ../kernel { CounterId, Kernel, Mode, Refusal, TaskId, Threshold }
 import ./model { Model, Wait }
 
 data Pair { kernel: Kernel = Kernel(), model: Model = Model {}, task_count: Int = 0, rng: Rng }
@@ -24,6 +24,8 @@ fn Pair.add_counter(edit self) {
 fn Pair.add_producer(edit self, task: TaskId, counter: CounterId) {
   if @model.live_producers(counter).is_empty() {
     expect @kernel.add_producer(task, counter) fails :closed(_)
+  } else if @model.released.has((task, counter)) {
+    expect @kernel.add_producer(task, counter) fails :released(_, _)
   } else {
     @kernel.add_producer(task, counter)
     @model.producers[Int(counter)].push(task)
@@ -46,18 +48,31 @@ fn Pair.wait(edit self, task: TaskId) {
   }
 }
 
+// Why a task may neither advance a counter nor release it.
+fn Pair.refusal(self, task: TaskId, counter: CounterId) -> Refusal? {
+  if @model.status(task) is not :running { return :not_running(task) }
+  if not @model.producers[Int(counter)].has(task) { return :not_a_producer(task, counter) }
+  if @model.released.has((task, counter)) { :released(task, counter) } else { none }
+}
+
 fn Pair.advance(edit self, task: TaskId, counter: CounterId) {
   amount = @rng.below(4)
-  if @model.status(task) is not :running {
-    expect @kernel.advance(task, counter, amount) fails :not_running(_)
-  } else if not @model.producers[Int(counter)].has(task) {
-    expect @kernel.advance(task, counter, amount) fails :not_a_producer(_, _)
+  if @refusal(task, counter) is some(expected) {
+    expect @kernel.advance(task, counter, amount) fails refusal and refusal == expected
   } else {
     expect @kernel.advance(task, counter, amount) == @model.advance(counter, amount)
   }
 }
 
-// No order is promised among the waits that one exit fails.
+// No order is promised among the waits that one release or exit fails.
+fn Pair.release(edit self, task: TaskId, counter: CounterId) {
+  if @refusal(task, counter) is some(expected) {
+    expect @kernel.release(task, counter) fails refusal and refusal == expected
+  } else {
+    expect @kernel.release(task, counter).sorted() == @model.release(task, counter).sorted()
+  }
+}
+
 fn Pair.exit(edit self, task: TaskId) {
   if @model.status(task) is :exited {
     expect @kernel.exit(task) fails :not_running(_)
@@ -69,13 +84,15 @@ fn Pair.exit(edit self, task: TaskId) {
 fn Pair.make_a_call(edit self) {
   task = @some_task()
   counter = @some_counter()
-  match @rng.below(24) {
+  match @rng.below(27) {
     0 => @add_task()
     1 => @add_counter()
     2 | 3 => @add_producer(task, counter)
     4 | 5 => @exit(task)
     6..=14 => @wait(task)
     15..=18 => @advance(task, counter)
+    19 | 20 => @release(task, counter)
+    21 => @release(@model.producers[Int(counter)][0], counter)
     else => @advance(@model.producers[Int(counter)][0], counter)
   }
 }
