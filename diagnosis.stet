@@ -6,31 +6,68 @@ pub module
 import graph { Graph }
 import ./kernel { CounterId, Kernel, TaskId, Threshold }
 
-// Why a counter can't rise. `producers_waiting` leaves out the producers that have exited.
-pub type Stall = no_producer | producers_exited(List<TaskId>) | producers_waiting(List<TaskId>)
+// Why a counter can't rise.
+pub type Stall =
+  | no_producer
+  | producers_exited(List<TaskId>)        // It's closed, and none of them released it.
+  | producers_done(List<FormerProducer>)  // It's closed, and at least one of them released it.
+  | producers_waiting(List<TaskId>)       // This leaves out those that have released it or exited.
 
-// Returns none if one of the counter's producers is running.
+// One that didn't release its counter has exited.
+pub data FormerProducer { task: TaskId, has_released: Bool }
+
+// Returns none if one of the counter's producers is running, and hasn't released it.
 pub fn stall(kernel: Kernel, counter: CounterId) -> Stall? {
   spec producers = kernel.producers(counter)
   claim match result {
-    none => any task in producers { kernel.status(task) is :running }
+    none => any task in producers {
+      kernel.status(task) is :running and not kernel.has_released(task, counter)
+    }
     some(:no_producer) => producers.is_empty()
     some(:producers_exited(tasks)) => tasks.size > 0
       and tasks == producers
-      and every task in tasks { kernel.status(task) is :exited }
+      and every task in tasks {
+        kernel.status(task) is :exited and not kernel.has_released(task, counter)
+      }
+    some(:producers_done(former)) => former.size == producers.size
+      and (any each in former { each.has_released })
+      and every i, each in former {
+        each.task == producers[i]
+          and each.has_released == kernel.has_released(each.task, counter)
+          and (each.has_released or kernel.status(each.task) is :exited)
+      }
     some(:producers_waiting(tasks)) => tasks.size > 0
-      and (every task in tasks { producers.has(task) and kernel.status(task) is :waiting(_) })
-      and every task in producers { tasks.has(task) or kernel.status(task) is :exited }
+      and (every task in tasks {
+        producers.has(task)
+          and kernel.status(task) is :waiting(_)
+          and not kernel.has_released(task, counter)
+      })
+      and every task in producers {
+        tasks.has(task) or kernel.status(task) is :exited or kernel.has_released(task, counter)
+      }
   }
 
   if kernel.producers(counter).is_empty() { return :no_producer }
-  if kernel.is_closed(counter) { return :producers_exited(kernel.producers(counter)) }
+  if kernel.is_closed(counter) { return why_closed(kernel, counter) }
   live = live_producers(kernel, counter)
   if live.any(task => kernel.status(task) is :running) { none } else { :producers_waiting(live) }
 }
 
+fn why_closed(kernel: Kernel, counter: CounterId) -> Stall {
+  producers = kernel.producers(counter)
+  if not producers.any(task => kernel.has_released(task, counter)) {
+    return :producers_exited(producers)
+  }
+
+  :producers_done(producers.map(task => FormerProducer {
+    task,
+    has_released: kernel.has_released(task, counter),
+  }))
+}
+
 fn live_producers(kernel: Kernel, counter: CounterId) -> List<TaskId> {
-  kernel.producers(counter).filter(task => kernel.status(task) is not :exited)
+  kernel.producers(counter)
+    .filter(task => kernel.status(task) is not :exited and not kernel.has_released(task, counter))
 }
 
 // A task, and one of the thresholds that it waits for.

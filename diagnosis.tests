@@ -86,6 +86,27 @@ test "a stall says what became of the producers" {
   expect stall(kernel, CounterId(3)) is none
 }
 
+test "a task that has released a counter no longer holds it up" {
+  var kernel = Kernel()
+  [a, b, c] = List.filled_by(3, _ => kernel.add_task()) else panic("there are three")
+  x = kernel.add_counter([a, c])
+  y = kernel.add_counter([c])
+  _ = kernel.release(a, x)
+  _ = kernel.wait(b, :all_of, [Threshold { counter: x, count: 1 }])
+  _ = kernel.wait(c, :all_of, [Threshold { counter: x, count: 1 }])
+  expect stall(kernel, x) == :producers_waiting([c])
+  expect circular_waits(kernel).map(found => found.tasks) == [[c]]
+  _ = kernel.wait(a, :all_of, [Threshold { counter: y, count: 1 }])
+  expect circular_waits(kernel).map(found => found.tasks) == [[c]]
+
+  _ = kernel.exit(c)
+  expect stall(kernel, y) == :producers_exited([c])
+  expect stall(kernel, x) == :producers_done([
+    FormerProducer { task: a, has_released: true },
+    FormerProducer { task: c, has_released: false },
+  ])
+}
+
 fn some_numbers(edit rng: random.Rng, size: Int, below: Int) -> List<Int> {
   List.filled_by(size, _ => rng.below(below))
 }

@@ -1,6 +1,6 @@
 // What happened in a run of a plan.
 
-import ./diagnosis { CircularWait, Stall }
+import ./diagnosis { CircularWait, FormerProducer, Stall }
 import ./kernel { Count, CounterId, Mode, SequencerId, TaskId, Threshold, Verdict }
 
 pub data Event { task: TaskId, action: Action }
@@ -110,8 +110,15 @@ fn Report.cause_text(self, cause: Stall) -> Text {
     :no_producer => "no task advances it"
     :producers_exited(tasks) =>
       "its producers have all exited: {tasks.map(task => @task_with_outcome(task)).join(", ")}"
+    :producers_done(former) =>
+      "its producers are done with it: {former.map(each => @former_producer_text(each)).join(", ")}"
     :producers_waiting(tasks) => "its remaining producers are stuck: {@task_list(tasks)}"
   }
+}
+
+fn Report.former_producer_text(self, producer: FormerProducer) -> Text {
+  if producer.has_released { return "{@names.tasks[producer.task]} (released)" }
+  @task_with_outcome(producer.task)
 }
 
 fn Report.circular_wait_lines(self, circle: CircularWait) -> List<Text> {

@@ -1,6 +1,6 @@
 // A slow and obvious kernel, written from the spec's words. It has no queues: after each change, it
 // looks at every wait again. It shares only plain types with the real one.
-import ../diagnosis { CircularWait }
+import ../diagnosis { CircularWait, FormerProducer, Stall }
 import ../kernel { CounterId, Mode, Status, TaskId, Threshold, Verdict }
 
 pub data Wait { task: TaskId, mode: Mode, thresholds: List<Threshold> }
@@ -82,6 +82,18 @@ fn Model.end_waits(edit self, verdict: Verdict) -> List<TaskId> {
   ended = @waits.filter(wait => @verdict(wait) == verdict).map(wait => wait.task)
   @waits.retain(wait => not ended.has(wait.task))
   ended
+}
+
+pub fn Model.stall(self, counter: CounterId) -> Stall? {
+  live = Set.of(@live_producers(counter)).keys()
+  if live.any(task => @status(task) is :running) { return none }
+  if live.size > 0 { return :producers_waiting(live) }
+
+  producers = Set.of(@producers[Int(counter)]).keys()
+  former =
+    producers.map(task => FormerProducer { task, has_released: @released.has((task, counter)) })
+  if former.any(each => each.has_released) { return :producers_done(former) }
+  if producers.size > 0 { :producers_exited(producers) } else { :no_producer }
 }
 
 // The groups are those of the definition, and each cycle is a loop of real waits within its group.

@@ -1,5 +1,6 @@
 // Makes the same random calls on a kernel and on the model, including calls that must be refused.
 import random { Rng }
+import ../diagnosis
 import ../kernel { CounterId, Kernel, Mode, Refusal, TaskId, Threshold }
 import ./model { Model, Wait }
 
@@ -108,6 +109,7 @@ fn Pair.expect_same_state(self) {
     counter = CounterId(i)
     expect @kernel.value(counter) == value
     expect @kernel.is_closed(counter) == @model.live_producers(counter).is_empty()
+    expect diagnosis.stall(@kernel, counter) == @model.stall(counter)
   }
 }
 

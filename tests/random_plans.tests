@@ -4,7 +4,6 @@ import eventcount {
   Threshold,
 }
 import random { Rng }
-import ../diagnosis { Stall }
 import ../kernel { Mode }
 import ./model { Model, Wait }
 
@@ -181,13 +180,6 @@ fn Replay.outcome(self, task: TaskId) -> Outcome {
   if @model.exited.has(task) { :finished } else { :stuck }
 }
 
-fn Replay.cause(self, counter: CounterId) -> Stall {
-  producers = @model.producers[Int(counter)]
-  live = @model.live_producers(counter)
-  if live.size > 0 { return :producers_waiting(live) }
-  if producers.size > 0 { :producers_exited(producers) } else { :no_producer }
-}
-
 fn Replay.expect_explained(self, run: Report) {
   for i, actor in @actors {
     task = TaskId(i)
@@ -202,7 +194,7 @@ fn Replay.expect_explained(self, run: Report) {
     expect explained.is_empty() or explained == unmet.sorted_by(each => Int(each.counter))
   }
 
-  expect run.shortfalls.all(shortfall => shortfall.cause == @cause(shortfall.counter))
+  expect run.shortfalls.all(shortfall => shortfall.cause == @model.stall(shortfall.counter))
   expect run.circular_waits.is_empty() == @model.waits.is_empty()
   @model.expect_circular_waits(run.circular_waits)
   expect run.explanation().is_empty() == run.all_finished()
