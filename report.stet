@@ -7,10 +7,11 @@ pub data Event { task: TaskId, action: Action }
 
 pub type Action =
   | advanced(CounterId, Count)  // The count is the counter's new value.
+  | released(CounterId)
   | took_ticket(SequencerId, Count)
   | waited(Mode, List<Threshold>, Verdict)
   | woke         // The latest advance in the schedule completed the task's wait.
-  | wait_failed  // The latest exit in the schedule put the task's wait out of reach.
+  | wait_failed  // The latest exit or release in the schedule put the task's wait out of reach.
   | exited
 
 // A task has `failed` if it exited because a wait failed, and is `stuck` if it's still waiting.
@@ -54,6 +55,7 @@ pub fn Report.schedule_text(self) -> Text {
 fn Report.action_text(self, action: Action) -> Text {
   match action {
     :advanced(counter, value) => "advances {@names.counters[counter]} to {value}"
+    :released(counter) => "releases {@names.counters[counter]}"
     :took_ticket(sequencer, ticket) => "takes ticket {ticket} from {@names.sequencers[sequencer]}"
     :waited(mode, thresholds, verdict) => "{verb(verdict)} {@condition_text(mode, thresholds)}"
     :woke => "wakes"

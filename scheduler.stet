@@ -73,6 +73,7 @@ fn Scheduler.step(edit self, code: Code, task: TaskId) fails Overflow {
     @progress[task].next_op += 1
     match op {
       :advance(counter, amount) => return @advance(task, counter, amount)
+      :release(counter) => return @release(task, counter)
       :take_ticket(sequencer, register) => return @take_ticket(task, sequencer, register)
       :wait(wait) => return @wait(code, task, wait)
       :end_round(repeat) => @end_round(task, repeat)
@@ -119,10 +120,23 @@ fn Scheduler.wait(edit self, code: Code, task: TaskId, wait: WaitOp) fails Overf
   if @options.keeps_schedule { @record(task, :waited(wait.mode, @thresholds, verdict)) }
 }
 
+fn Scheduler.release(edit self, task: TaskId, counter: CounterId) {
+  failed = @kernel.release(task, counter) catch _ {
+    panic("a script releases a counter once, and only if it advances it")
+  }
+
+  @record(task, :released(counter))
+  @resume_failed(failed)
+}
+
 fn Scheduler.exit(edit self, task: TaskId) {
   failed = @kernel.exit(task) catch _ { panic("a ready task is running") }
   @record(task, :exited)
-  for waiter in failed {
+  @resume_failed(failed)
+}
+
+fn Scheduler.resume_failed(edit self, waiters: [TaskId]) {
+  for waiter in waiters {
     @record(waiter, :wait_failed)
     @progress[waiter].has_failed = true
     @ready.push_back(waiter)

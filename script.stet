@@ -4,6 +4,7 @@ import ./kernel { Count, CounterId, Mode, SequencerId, TaskId, Threshold }
 
 pub type Step =
   | advance(CounterId, Count)
+  | release(CounterId)
   | take_ticket(SequencerId)
   | wait_all(List<Goal>)
   | wait_any(List<Goal>)
@@ -23,6 +24,10 @@ pub type ScriptError =
   | no_choices
   | round_outside_repeat
   | ticket_not_taken(SequencerId)
+  | release_in_loop(CounterId)
+  | released_twice(CounterId)
+  | release_before_advance(CounterId)
+  | advance_after_release(CounterId)
 
 ScriptError is Shown {
   fn text(self) -> Text {
@@ -33,6 +38,11 @@ ScriptError is Shown {
       :round_outside_repeat => "a goal uses the round, but isn't inside a repeat"
       :ticket_not_taken(sequencer) =>
         "a goal uses a ticket from sequencer {Int(sequencer)} before one is taken"
+      :release_in_loop(counter) => "counter {Int(counter)} is released inside a loop"
+      :released_twice(counter) => "counter {Int(counter)} is released twice"
+      :release_before_advance(counter) =>
+        "counter {Int(counter)} is released, but no earlier step advances it"
+      :advance_after_release(counter) => "counter {Int(counter)} is advanced after it's released"
     }
   }
 }
@@ -60,6 +70,7 @@ pub data LoopOp { times: Count, start: u32, rounds: Register }
 
 pub type Op =
   | advance(CounterId, Count)
+  | release(CounterId)
   | take_ticket(SequencerId, Register)
   | wait(WaitOp)
   | end_round(LoopOp)
@@ -95,6 +106,7 @@ pub fn Code.add_sequencer(edit self) -> SequencerId {
 pub fn Code.add_task(edit self, script: [Step]) -> TaskId fails ScriptError {
   var tickets = Set<SequencerId>()
   @check(script, edit tickets, is_in_repeat: false)
+  check_releases(script)
   task = TaskId(@starts.items.size)
   @starts.push(u32(@ops.size))
   var scope = Scope { task }
@@ -108,6 +120,10 @@ fn Code.check(self, steps: [Step], edit tickets: Set<SequencerId>, is_in_repeat:
   for step in steps {
     match step {
       :advance(counter, _) => @check_counter(counter)
+      :release(counter) => {
+        @check_counter(counter)
+        if is_in_repeat { fail :release_in_loop(counter) }
+      }
       :take_ticket(sequencer) => {
         if Int(sequencer) >= @sequencer_count { fail :unknown_sequencer(sequencer) }
         tickets.add(sequencer)
@@ -136,6 +152,39 @@ fn Code.check_counter(self, counter: CounterId) fails ScriptError {
   if @supplies.get(counter) is none { fail :unknown_counter(counter) }
 }
 
+// Each release has to come once, and after all of its counter's advances. None is inside a loop.
+fn check_releases(script: [Step]) fails ScriptError {
+  if not script.any(step => step is :release(_)) { return }
+
+  var advanced = Set<CounterId>(), released = Set<CounterId>()
+  for step in script {
+    if step is :release(counter) {
+      if not advanced.has(counter) { fail :release_before_advance(counter) }
+      if not released.add(counter) { fail :released_twice(counter) }
+    }
+
+    for counter in step.outputs() {
+      if released.has(counter) { fail :advance_after_release(counter) }
+      advanced.add(counter)
+    }
+  }
+}
+
+// The counters that a step advances, even in a loop that never runs.
+fn Step.outputs(self) -> List<CounterId> {
+  var outputs = List<CounterId>()
+  @add_outputs(edit outputs)
+  outputs
+}
+
+fn Step.add_outputs(self, edit outputs: List<CounterId>) {
+  match self {
+    :advance(counter, _) => outputs.push(counter)
+    :repeat(_, body) => for step in body { step.add_outputs(edit outputs) }
+    :release(_) | :take_ticket(_) | :wait_all(_) | :wait_any(_) => {}
+  }
+}
+
 // What a step can refer to.
 type Scope {
   task: TaskId,
@@ -161,6 +210,7 @@ fn Code.compile(edit self, steps: [Step], edit scope: Scope) {
         supply.total = supply.total.saturating_add(amount.saturating_mul(scope.passes))
         @ops.push(:advance(counter, amount))
       }
+      :release(counter) => @ops.push(:release(counter))
       :take_ticket(sequencer) => {
         register = scope.tickets.get_or_insert_by(sequencer, () => @add_register())
         @ops.push(:take_ticket(sequencer, register))

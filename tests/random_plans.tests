@@ -43,6 +43,16 @@ fn random_steps(edit rng: Rng, depth: Int) -> List<Step> {
   steps
 }
 
+// Releases some of the counters that a script advances, anywhere after their last advances.
+fn add_releases(edit rng: Rng, edit script: List<Step>) {
+  for i in 0..counter_count {
+    last = script.find_last_where(step => has_advance([step], CounterId(i))) else continue
+    if rng.below(3) > 0 { continue }
+    position = last + 1 + rng.below(script.size - last)
+    script.insert(position, :release(CounterId(i)))
+  }
+}
+
 // Writes a script out with no loops.
 fn unrolled(script: [Step]) -> List<Step> {
   var rounds = Map<Text, Int>()
@@ -61,7 +71,7 @@ fn unroll(steps: [Step], path: Str, edit rounds: Map<Text, Int>) -> List<Step> {
       }
       :wait_all(goals) => flat.push(:wait_all(goals.map(goal => in_round(goal, round))))
       :wait_any(goals) => flat.push(:wait_any(goals.map(goal => in_round(goal, round))))
-      :advance(_, _) | :take_ticket(_) => flat.push(step)
+      :advance(_, _) | :release(_) | :take_ticket(_) => flat.push(step)
     }
   }
 
@@ -104,6 +114,10 @@ fn Replay.step(edit self, task: TaskId) {
         @ready.push_back(waiter)
       }
     }
+    :release(counter) => {
+      @expect_next(task, :released(counter))
+      @expect_failures(@model.release(task, counter))
+    }
     :take_ticket(sequencer) => {
       ticket = @next_tickets[Int(sequencer)]
       @next_tickets[Int(sequencer)] += 1
@@ -129,10 +143,14 @@ fn Replay.wait(edit self, task: TaskId, mode: Mode, goals: [Goal]) {
   @expect_next(task, :waited(mode, thresholds, verdict))
 }
 
-// The model says who fails, and the schedule says in what order.
 fn Replay.exit(edit self, task: TaskId) {
-  var failed = Set.of(@model.exit(task))
   @expect_next(task, :exited)
+  @expect_failures(@model.exit(task))
+}
+
+// The model says who fails, and the schedule says in what order.
+fn Replay.expect_failures(edit self, waiters: [TaskId]) {
+  var failed = Set.of(waiters)
   while not failed.is_empty() {
     event = @events.pop_front() else panic("the schedule ends early")
     expect event.action == :wait_failed and failed.swap_remove(event.task)
@@ -205,8 +223,10 @@ fn random_plan(seed: u64) -> (Plan, List<List<Step>>) {
   for i in 0..counter_count { _ = plan.add_counter("counter {i}") }
   opening =
     List.filled_by(sequencer_count, i => Step.take_ticket(plan.add_sequencer("sequencer {i}")))
+  has_releases = rng.below(2) == 0
   for i in 0..1 + rng.below(6) {
-    steps = opening + random_steps(edit rng, depth: 0)
+    var steps = opening + random_steps(edit rng, depth: 0)
+    if has_releases { add_releases(edit rng, edit steps) }
     plan.add_task("task {i}", steps)
     scripts.push(steps)
   }
