@@ -18,6 +18,8 @@ pub type SequencerId = kernel.SequencerId
 pub type Threshold = kernel.Threshold
 
 pub type Step = script.Step
+pub type Batches = script.Batches
+pub type BatchSize = script.BatchSize
 pub type Goal = script.Goal
 pub type Base = script.Base
 pub type ScriptError = script.ScriptError
@@ -38,7 +40,7 @@ pub type Plan { code: script.Code, names: Names }
 
 pub fn Plan.new() -> Plan { Plan { code: script.Code(), names: Names {} } }
 
-// Adds a counter at 0. Its producers are the tasks whose scripts advance it.
+// Adds a counter at 0. Its producers are the tasks whose scripts advance it or forward to it.
 pub fn Plan.add_counter(edit self, name: Str) -> CounterId {
   @names.counters.push(name)
   @code.add_counter()
@@ -71,7 +73,7 @@ pub fn at(counter: CounterId, count: Int) -> Goal {
   Goal { counter, base: :zero, scale: 1, offset: count }
 }
 
-// The goal that a counter is at least `round * scale + offset`, inside a `repeat`. A stage that
+// The goal that a counter is at least `round * scale + offset`, inside a loop. A stage that
 // takes ten items at a time has a scale of 10, and one that may run two ahead has an offset of -2.
 pub fn at_round(counter: CounterId, offset: Int = 0, scale: Int = 1) -> Goal {
   Goal { counter, base: :round, scale, offset }
@@ -87,3 +89,6 @@ pub fn at_ticket(
 ) -> Goal {
   Goal { counter, base: :ticket(sequencer), scale, offset }
 }
+
+// What a stream loop reads: a counter's items, `size` at a time.
+pub fn batches(counter: CounterId, size: BatchSize) -> Batches { Batches { counter, size } }

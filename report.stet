@@ -12,6 +12,9 @@ pub type Action =
   | waited(Mode, List<Threshold>, Verdict)
   | woke         // The latest advance in the schedule completed the task's wait.
   | wait_failed  // The latest exit or release in the schedule put the task's wait out of reach.
+  // A stream ended cleanly, and this many items of the task's batch are there. It stands in place
+  // of the wait's failure.
+  | reached_end(CounterId, Count)
   | exited
 
 // A task has `failed` if it exited because a wait failed, and is `stuck` if it's still waiting.
@@ -23,8 +26,8 @@ pub data Shortfall {
   cause: Stall,
 
   // What the counter would reach if every script ran to its end. No schedule reaches a higher
-  // count.
-  scripted_total: Count,
+  // count. It's none if a stream loop's body advances the counter.
+  scripted_total: Count?,
   unreached: List<Unreached>,
 }
 
@@ -60,6 +63,8 @@ fn Report.action_text(self, action: Action) -> Text {
     :waited(mode, thresholds, verdict) => "{verb(verdict)} {@condition_text(mode, thresholds)}"
     :woke => "wakes"
     :wait_failed => "fails"
+    :reached_end(counter, items) =>
+      "reaches the end of {@names.counters[counter]}, with {items.with_noun("item", "items")} left"
     :exited => "exits"
   }
 }
@@ -97,8 +102,10 @@ fn Report.shortfall_lines(self, shortfall: Shortfall) -> List<Text> {
   ]
   for wanted in shortfall.unreached {
     var line = "  {@task_with_outcome(wanted.task)} needed {wanted.count}"
-    if wanted.count > shortfall.scripted_total and shortfall.cause is not :no_producer {
-      line.add(", but the scripts only add up to {shortfall.scripted_total}")
+    if shortfall.scripted_total is some(total)
+        and wanted.count > total
+        and shortfall.cause is not :no_producer {
+      line.add(", but the scripts only add up to {total}")
     }
 
     lines.push(line)

@@ -3,7 +3,7 @@
 import ./diagnosis
 import ./kernel { Count, CounterId, Kernel, SequencerId, TaskId, Threshold }
 import ./report { Action, Event, Names, Outcome, Report, Shortfall, Unreached }
-import ./script { Code, LoopOp, Register, WaitOp }
+import ./script { Code, LoopOp, Register, StreamLoop, WaitOp }
 
 pub type TurnLength = Int where it >= 1
 
@@ -34,6 +34,9 @@ type Scheduler {
   registers: List<Count>,
   ready: Deque<TaskId>,
   schedule: List<Event> = [],
+  // Whether each closed stream ended cleanly, so that its readers needn't each ask all its
+  // producers.
+  is_clean: Map<CounterId, Bool> = Map(),
   // The latest wait's, which are kept here to reuse their memory.
   thresholds: List<Threshold> = [],
 }
@@ -65,7 +68,7 @@ fn Scheduler.give_turn(edit self, code: Code, task: TaskId) fails Overflow {
 }
 
 fn Scheduler.step(edit self, code: Code, task: TaskId) fails Overflow {
-  if @progress[task].has_failed { return @exit(task) }
+  if @progress[task].has_failed { return @exit(code, task) }
 
   // Going around a loop doesn't count as a step.
   loop {
@@ -73,11 +76,14 @@ fn Scheduler.step(edit self, code: Code, task: TaskId) fails Overflow {
     @progress[task].next_op += 1
     match op {
       :advance(counter, amount) => return @advance(task, counter, amount)
-      :release(counter) => return @release(task, counter)
+      :release(counter) => return @release(code, task, counter)
       :take_ticket(sequencer, register) => return @take_ticket(task, sequencer, register)
       :wait(wait) => return @wait(code, task, wait)
       :end_round(repeat) => @end_round(task, repeat)
-      :exit => return @exit(task)
+      :forward(counter, stream) =>
+        return @advance(task, counter, @batch_items(code.streams[stream]))
+      :end_batch(stream) => @end_batch(task, code.streams[stream])
+      :exit => return @exit(code, task)
     }
   }
 }
@@ -85,6 +91,16 @@ fn Scheduler.step(edit self, code: Code, task: TaskId) fails Overflow {
 fn Scheduler.end_round(edit self, task: TaskId, repeat: LoopOp) {
   @registers[repeat.rounds] += 1
   if @registers[repeat.rounds] % repeat.times != 0 { @progress[task].next_op = repeat.start }
+}
+
+fn Scheduler.batch_items(self, stream: StreamLoop) -> Count {
+  stream.size - @registers[stream.missing]
+}
+
+// A batch that's partly filled is the last.
+fn Scheduler.end_batch(edit self, task: TaskId, stream: StreamLoop) {
+  @registers[stream.rounds] += 1
+  if @registers[stream.missing] == 0 { @progress[task].next_op = stream.start }
 }
 
 fn Scheduler.advance(edit self, task: TaskId, counter: CounterId, amount: Count) fails Overflow {
@@ -114,33 +130,74 @@ fn Scheduler.wait(edit self, code: Code, task: TaskId, wait: WaitOp) fails Overf
   }
 
   verdict = @kernel.wait(task, wait.mode, @thresholds) catch _ { panic("a ready task is running") }
-  if verdict == :failed { @progress[task].has_failed = true }
+  if verdict == :failed {
+    if @come_to_clean_end(code, task) { return }
+    @progress[task].has_failed = true
+  }
 
   // `record` tests this too, but only after the thresholds have been copied.
   if @options.keeps_schedule { @record(task, :waited(wait.mode, @thresholds, verdict)) }
 }
 
-fn Scheduler.release(edit self, task: TaskId, counter: CounterId) {
+fn Scheduler.release(edit self, code: Code, task: TaskId, counter: CounterId) {
   failed = @kernel.release(task, counter) catch _ {
     panic("a script releases a counter once, and only if it advances it")
   }
 
   @record(task, :released(counter))
-  @resume_failed(failed)
+  @resume_failed(code, failed)
 }
 
-fn Scheduler.exit(edit self, task: TaskId) {
+fn Scheduler.exit(edit self, code: Code, task: TaskId) {
   failed = @kernel.exit(task) catch _ { panic("a ready task is running") }
   @record(task, :exited)
-  @resume_failed(failed)
+  @resume_failed(code, failed)
 }
 
-fn Scheduler.resume_failed(edit self, waiters: [TaskId]) {
+fn Scheduler.resume_failed(edit self, code: Code, waiters: [TaskId]) {
   for waiter in waiters {
+    @ready.push_back(waiter)
+    if @come_to_clean_end(code, waiter) { continue }
     @record(waiter, :wait_failed)
     @progress[waiter].has_failed = true
-    @ready.push_back(waiter)
   }
+}
+
+// The kernel has failed a task's wait. If that was for a batch of a stream that ended cleanly, this
+// has the task go on with the items that are left for it, and returns true.
+fn Scheduler.come_to_clean_end(edit self, code: Code, task: TaskId) -> Bool {
+  wait = @last_wait(code, task)
+  id = wait.stream else return false
+  last_item =
+    code.goals[wait.first].threshold(@registers) else panic("it fitted when the wait began")
+  counter = last_item.counter
+  if not @has_ended_cleanly(counter) { return false }
+
+  // A batch may lie wholly past the end, and then it lacks all of its items.
+  stream = code.streams[id]
+  @registers[stream.missing] = min(last_item.count - @kernel.value(counter), stream.size)
+  items = @batch_items(stream)
+  if items == 0 { @progress[task].next_op = stream.end }
+  @record(task, :reached_end(counter, items))
+  true
+}
+
+// The counter has closed, so the answer can't change: each producer has released it or exited.
+fn Scheduler.has_ended_cleanly(edit self, counter: CounterId) -> Bool {
+  @is_clean.get_or_insert_by(counter, () => {
+    producers = @kernel.producers(counter)
+    producers.size > 0
+      and producers.all(
+        task => @kernel.has_released(task, counter) or not @progress[task].has_failed
+      )
+  })
+}
+
+// The wait that a task is in, or that has just failed.
+fn Scheduler.last_wait(self, code: Code, task: TaskId) -> WaitOp {
+  :wait(wait) =
+    code.ops[@progress[task].next_op - 1] else panic("the task's latest step was a wait")
+  wait
 }
 
 fn Scheduler.record(edit self, task: TaskId, take action: Action) {
@@ -159,7 +216,7 @@ fn Scheduler.outcome(self, task: TaskId) -> Outcome {
 // has taken no step of its script since, so its registers are as they were then.
 fn Scheduler.unmet_thresholds(self, code: Code, task: TaskId) -> List<Threshold> {
   if @outcome(task) is :finished { return [] }
-  :wait(wait) = code.ops[@progress[task].next_op - 1] else panic("only a wait stops a task early")
+  wait = @last_wait(code, task)
   code.goals[wait.first..wait.end]
     .map(bound => bound.threshold(@registers) else panic("it fitted when the wait began"))
     .filter(threshold => not @kernel.is_met(threshold))

@@ -9,11 +9,18 @@ pub type Step =
   | wait_all(List<Goal>)
   | wait_any(List<Goal>)
   | repeat(Count, List<Step>)
+  | stream(Batches, List<Step>)
+  | forward(CounterId)
+
+pub type BatchSize = Int where it >= 1
+
+// What a stream loop reads. Batch k, from 0, has the items from `k * size + 1` to `(k + 1) * size`.
+pub data Batches { counter: CounterId, size: BatchSize }
 
 // A count that a script waits for. It's `base * scale + offset`, worked out as the wait begins.
 pub data Goal { counter: CounterId, base: Base, scale: Int, offset: Int }
 
-// `round` counts the passes of the nearest `repeat`, from 1. Counters never start again, so nor
+// `round` counts the task's passes of the nearest loop, from 1. Counters never start again, so nor
 // does an inner loop's round when an outer loop goes around.
 // `ticket` is the latest one that the task took from that sequencer.
 pub type Base = zero | round | ticket(SequencerId)
@@ -28,6 +35,8 @@ pub type ScriptError =
   | released_twice(CounterId)
   | release_before_advance(CounterId)
   | advance_after_release(CounterId)
+  | stream_in_loop(CounterId)
+  | forward_outside_stream(CounterId)
 
 ScriptError is Shown {
   fn text(self) -> Text {
@@ -43,11 +52,16 @@ ScriptError is Shown {
       :release_before_advance(counter) =>
         "counter {Int(counter)} is released, but no earlier step advances it"
       :advance_after_release(counter) => "counter {Int(counter)} is advanced after it's released"
+      :stream_in_loop(counter) =>
+        "the stream loop that reads counter {Int(counter)} is inside another loop"
+      :forward_outside_stream(counter) =>
+        "a forward to counter {Int(counter)} isn't inside a stream loop"
     }
   }
 }
 
-// The number of a place where a run keeps a ticket or a count of rounds. Each starts at 0.
+// The number of a place where a run keeps a ticket, or a count of rounds or of items. Each starts
+// at 0.
 pub type Register = u32
 
 // Nothing writes to this one.
@@ -62,11 +76,22 @@ pub fn BoundGoal.threshold(self, registers: [Count]) -> Threshold? {
   Threshold { counter: @goal.counter, count: try Int.of(base * @goal.scale + @goal.offset) }
 }
 
-// A wait's goals are `Code.goals[first..end]`.
-pub data WaitOp { mode: Mode, first: u32, end: u32 }
+// A wait's goals are `Code.goals[first..end]`. A stream loop's wait has one, its batch's last item.
+pub data WaitOp { mode: Mode, first: u32, end: u32, stream: StreamId? = none }
 
 // The end of a `repeat` whose body begins at `start`. Its register counts the finished rounds.
 pub data LoopOp { times: Count, start: u32, rounds: Register }
+
+pub type StreamId = index of Code.streams
+
+// A stream loop, whose ops are `Code.ops[start..end]`. It's in no other loop, so it only runs once.
+pub data StreamLoop {
+  size: BatchSize,
+  start: u32,
+  end: u32,
+  rounds: Register,
+  missing: Register,  // How many items the batch lacks, which is 0 until the stream ends.
+}
 
 pub type Op =
   | advance(CounterId, Count)
@@ -74,16 +99,20 @@ pub type Op =
   | take_ticket(SequencerId, Register)
   | wait(WaitOp)
   | end_round(LoopOp)
+  | forward(CounterId, StreamId)
+  | end_batch(StreamId)
   | exit
 
 // The tasks whose scripts advance a counter, and its value if they all run to their ends. Like the
-// counter itself, `total` can't pass the largest Int.
-pub data Supply { producers: List<TaskId> = [], total: Count = 0 }
+// counter itself, `total` can't pass the largest Int. It's none if a stream loop's body advances
+// the counter.
+pub data Supply { producers: List<TaskId> = [], total: Count? = 0 }
 
 // Every task's script, end to end. Each ends with `exit`.
 pub type Code {
   pub readonly ops: List<Op> = [],
   pub readonly goals: List<BoundGoal> = [],
+  pub readonly streams: List<StreamLoop> = [],
   pub readonly sequencer_count: u32 = 0,
   pub readonly register_count: u32 = 1,
   pub readonly starts: SideTable<TaskId, u32> = SideTable.new(),
@@ -105,7 +134,7 @@ pub fn Code.add_sequencer(edit self) -> SequencerId {
 // The whole script is checked first, so one that's refused leaves nothing behind.
 pub fn Code.add_task(edit self, script: [Step]) -> TaskId fails ScriptError {
   var tickets = Set<SequencerId>()
-  @check(script, edit tickets, is_in_repeat: false)
+  @check(script, edit tickets, :top)
   check_releases(script)
   task = TaskId(@starts.items.size)
   @starts.push(u32(@ops.size))
@@ -115,14 +144,17 @@ pub fn Code.add_task(edit self, script: [Step]) -> TaskId fails ScriptError {
   task
 }
 
-fn Code.check(self, steps: [Step], edit tickets: Set<SequencerId>, is_in_repeat: Bool)
+// The outermost loop that a step is in.
+type Nesting = top | in_repeat | in_stream
+
+fn Code.check(self, steps: [Step], edit tickets: Set<SequencerId>, nesting: Nesting)
     fails ScriptError {
   for step in steps {
     match step {
       :advance(counter, _) => @check_counter(counter)
       :release(counter) => {
         @check_counter(counter)
-        if is_in_repeat { fail :release_in_loop(counter) }
+        if nesting is not :top { fail :release_in_loop(counter) }
       }
       :take_ticket(sequencer) => {
         if Int(sequencer) >= @sequencer_count { fail :unknown_sequencer(sequencer) }
@@ -131,19 +163,28 @@ fn Code.check(self, steps: [Step], edit tickets: Set<SequencerId>, is_in_repeat:
       :wait_any([]) => fail :no_choices
       :wait_all(goals) | :wait_any(goals) => for goal in goals {
         @check_counter(goal.counter)
-        if goal.base is :round and not is_in_repeat { fail :round_outside_repeat }
+        if goal.base is :round and nesting is :top { fail :round_outside_repeat }
         if goal.base is :ticket(source) and not tickets.has(source) {
           fail :ticket_not_taken(source)
         }
       }
-      :repeat(0, body) => {
+      :repeat(times, body) => {
         held = tickets.size
-        @check(body, edit tickets, is_in_repeat: true)
+        @check(body, edit tickets, if nesting is :top { :in_repeat } else { nesting })
+        if times > 0 { continue }
 
         // The steps after it can't use the tickets of a loop that never runs. They were added last.
         for i in reverse held..tickets.size { tickets.swap_remove(tickets.key_at(i)) }
       }
-      :repeat(_, body) => @check(body, edit tickets, is_in_repeat: true)
+      :stream(batches, body) => {
+        @check_counter(batches.counter)
+        if nesting is not :top { fail :stream_in_loop(batches.counter) }
+        @check(body, edit tickets, :in_stream)
+      }
+      :forward(counter) => {
+        @check_counter(counter)
+        if nesting is not :in_stream { fail :forward_outside_stream(counter) }
+      }
     }
   }
 }
@@ -179,8 +220,8 @@ fn Step.outputs(self) -> List<CounterId> {
 
 fn Step.add_outputs(self, edit outputs: List<CounterId>) {
   match self {
-    :advance(counter, _) => outputs.push(counter)
-    :repeat(_, body) => for step in body { step.add_outputs(edit outputs) }
+    :advance(counter, _) | :forward(counter) => outputs.push(counter)
+    :repeat(_, body) | :stream(_, body) => for step in body { step.add_outputs(edit outputs) }
     :release(_) | :take_ticket(_) | :wait_all(_) | :wait_any(_) => {}
   }
 }
@@ -189,7 +230,8 @@ fn Step.add_outputs(self, edit outputs: List<CounterId>) {
 type Scope {
   task: TaskId,
   rounds: Register? = none,
-  passes: Count = 1,  // How many times the step runs in all, up to the largest Int.
+  stream: StreamId? = none,
+  passes: Count = 1,  // How many times the repeats around the step run it, up to the largest Int.
   tickets: Map<SequencerId, Register> = Map(),
 }
 
@@ -205,9 +247,10 @@ fn Code.compile(edit self, steps: [Step], edit scope: Scope) {
   for step in steps {
     match step {
       :advance(counter, amount) => {
-        edit supply = @supplies[counter]
-        if supply.producers.last() != scope.task { supply.producers.push(scope.task) }
-        supply.total = supply.total.saturating_add(amount.saturating_mul(scope.passes))
+        @supplies[counter].add(
+          scope.task,
+          if scope.stream is none { amount.saturating_mul(scope.passes) } else { none },
+        )
         @ops.push(:advance(counter, amount))
       }
       :release(counter) => @ops.push(:release(counter))
@@ -215,21 +258,36 @@ fn Code.compile(edit self, steps: [Step], edit scope: Scope) {
         register = scope.tickets.get_or_insert_by(sequencer, () => @add_register())
         @ops.push(:take_ticket(sequencer, register))
       }
-      :wait_all(goals) => @compile_wait(:all_of, goals, scope)
-      :wait_any(goals) => @compile_wait(:any_of, goals, scope)
+      :wait_all(goals) => @ops.push(:wait(@compile_wait(:all_of, goals, scope)))
+      :wait_any(goals) => @ops.push(:wait(@compile_wait(:any_of, goals, scope)))
       :repeat(times, body) => @compile_repeat(times, body, edit scope)
+      :stream(batches, body) => @compile_stream(batches, body, edit scope)
+      :forward(counter) => {
+        @supplies[counter].add(scope.task, none)
+        @ops.push(:forward(counter, scope.stream else panic("the script was checked")))
+      }
     }
   }
 }
 
-fn Code.compile_wait(edit self, mode: Mode, goals: [Goal], scope: Scope) {
+// The amount is none if it depends on the length of a stream.
+fn Supply.add(edit self, task: TaskId, amount: Count?) {
+  if @producers.last() != task { @producers.push(task) }
+  @total = if @total is some(total) and amount is some(more) {
+    total.saturating_add(more)
+  } else {
+    none
+  }
+}
+
+fn Code.compile_wait(edit self, mode: Mode, goals: [Goal], scope: Scope) -> WaitOp {
   first = u32(@goals.size)
   for goal in goals {
     register = scope.register_of(goal.base) else panic("the script was checked")
     @goals.push(BoundGoal { goal, register })
   }
 
-  @ops.push(:wait(WaitOp { mode, first, end: u32(@goals.size) }))
+  WaitOp { mode, first, end: u32(@goals.size) }
 }
 
 fn Code.compile_repeat(edit self, times: Count, body: [Step], edit scope: Scope) {
@@ -244,6 +302,24 @@ fn Code.compile_repeat(edit self, times: Count, body: [Step], edit scope: Scope)
   // A body that never runs was still compiled, since its advances make the task a producer.
   if times == 0 { @ops.truncate(start) }
   if @ops.size > start { @ops.push(:end_round(LoopOp { times, start, rounds })) }
+}
+
+fn Code.compile_stream(edit self, batches: Batches, body: [Step], edit scope: Scope) {
+  stream = StreamId(@streams.size)
+  start = u32(@ops.size)
+  rounds = @add_register()
+  scope.rounds = rounds
+  scope.stream = stream
+
+  last_item = Goal { counter: batches.counter, base: :round, scale: batches.size, offset: 0 }
+  @ops.push(:wait(WaitOp { ..@compile_wait(:all_of, [last_item], scope), stream }))
+  @compile(body, edit scope)
+  @ops.push(:end_batch(stream))
+
+  scope.rounds = none
+  scope.stream = none
+  missing = @add_register()
+  @streams.push(StreamLoop { size: batches.size, start, end: u32(@ops.size), rounds, missing })
 }
 
 fn Code.add_register(edit self) -> Register {

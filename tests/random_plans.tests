@@ -71,7 +71,7 @@ fn unroll(steps: [Step], path: Str, edit rounds: Map<Text, Int>) -> List<Step> {
       }
       :wait_all(goals) => flat.push(:wait_all(goals.map(goal => in_round(goal, round))))
       :wait_any(goals) => flat.push(:wait_any(goals.map(goal => in_round(goal, round))))
-      :advance(_, _) | :release(_) | :take_ticket(_) => flat.push(step)
+      else => flat.push(step)
     }
   }
 
@@ -127,6 +127,7 @@ fn Replay.step(edit self, task: TaskId) {
     :wait_all(goals) => @wait(task, :all_of, goals)
     :wait_any(goals) => @wait(task, :any_of, goals)
     :repeat(_, _) => panic("loops were written out")
+    :stream(_, _) | :forward(_) => panic("these plans have no streams")
   }
 }
 
