@@ -1,5 +1,6 @@
 // What a scripted task can do, and the flat code that scripts are compiled to.
 
+import ./feeds { Feeds }
 import ./kernel { Count, CounterId, Mode, SequencerId, TaskId, Threshold }
 
 pub type Step =
@@ -37,6 +38,7 @@ pub type ScriptError =
   | advance_after_release(CounterId)
   | stream_in_loop(CounterId)
   | forward_outside_stream(CounterId)
+  | feeds_itself(CounterId)
 
 ScriptError is Shown {
   fn text(self) -> Text {
@@ -56,6 +58,7 @@ ScriptError is Shown {
         "the stream loop that reads counter {Int(counter)} is inside another loop"
       :forward_outside_stream(counter) =>
         "a forward to counter {Int(counter)} isn't inside a stream loop"
+      :feeds_itself(counter) => "the stream of counter {Int(counter)} would feed itself"
     }
   }
 }
@@ -117,6 +120,7 @@ pub type Code {
   pub readonly register_count: u32 = 1,
   pub readonly starts: SideTable<TaskId, u32> = SideTable.new(),
   pub readonly supplies: SideTable<CounterId, Supply> = SideTable.new(),
+  feeds: Feeds = Feeds(),
 }
 
 pub fn Code.new() -> Code { Code {} }
@@ -136,6 +140,7 @@ pub fn Code.add_task(edit self, script: [Step]) -> TaskId fails ScriptError {
   var tickets = Set<SequencerId>()
   @check(script, edit tickets, :top)
   check_releases(script)
+  @check_feeds(script)
   task = TaskId(@starts.items.size)
   @starts.push(u32(@ops.size))
   var scope = Scope { task }
@@ -211,6 +216,20 @@ fn check_releases(script: [Step]) fails ScriptError {
   }
 }
 
+fn Code.check_feeds(self, script: [Step]) fails ScriptError {
+  var pending = Feeds()
+  for step in script {
+    :stream(batches, _) = step else continue
+    for output in step.outputs() {
+      if @feeds.would_circle(pending, batches.counter, output) {
+        fail :feeds_itself(batches.counter)
+      }
+
+      pending.add(batches.counter, output)
+    }
+  }
+}
+
 // The counters that a step advances, even in a loop that never runs.
 fn Step.outputs(self) -> List<CounterId> {
   var outputs = List<CounterId>()
@@ -261,7 +280,10 @@ fn Code.compile(edit self, steps: [Step], edit scope: Scope) {
       :wait_all(goals) => @ops.push(:wait(@compile_wait(:all_of, goals, scope)))
       :wait_any(goals) => @ops.push(:wait(@compile_wait(:any_of, goals, scope)))
       :repeat(times, body) => @compile_repeat(times, body, edit scope)
-      :stream(batches, body) => @compile_stream(batches, body, edit scope)
+      :stream(batches, body) => {
+        for output in step.outputs() { @feeds.add(batches.counter, output) }
+        @compile_stream(batches, body, edit scope)
+      }
       :forward(counter) => {
         @supplies[counter].add(scope.task, none)
         @ops.push(:forward(counter, scope.stream else panic("the script was checked")))

@@ -1,6 +1,6 @@
 // Checks that work grows about as fast as the input does. It counts the test runner's steps and not
 // time, so a slow or busy machine gets the same result.
-import eventcount { Plan, SequencerId, Step, at, at_ticket }
+import eventcount { Plan, SequencerId, Step, at, at_ticket, batches }
 import random
 import runtime
 import ../diagnosis
@@ -128,6 +128,22 @@ test "no step gets slow to add or run as its script grows" (verse: [Piece; 2]) {
       plan.add_task("singer", script)
       expect plan.run().all_finished()
     })
+  })
+}
+
+test "a long pipeline of streams can be added in any order, as one task or as many" {
+  order = each(Order.all)
+  is_one_task = each(true, false)
+  expect_modest_growth(size => {
+    var plan = Plan()
+    counters = List.filled_by(size + 1, _ => plan.add_counter("stream"))
+    stages = order.numbers(size)
+      .map(i => Step.stream(batches(counters[i], 1), [:forward(counters[i + 1])]))
+    steps_of(
+      () => for script in stages.chunks(if is_one_task { size } else { 1 }) {
+        plan.add_task("stage", script)
+      }
+    )
   })
 }
 

@@ -189,8 +189,38 @@ test "a stream loop is outside every loop, and a forward inside a stream loop" {
   expect plan.run() == before
 }
 
+fn stage(input: CounterId, output: CounterId) -> Step {
+  :stream(batches(input, 1), [:forward(output)])
+}
+
+test "a stream can't feed itself, directly or through any other loops" {
+  var plan = Plan()
+  [a, b, c, d] = List.filled_by(4, _ => plan.add_counter("stream")) else panic("there are four")
+  plan.add_task("first", [:advance(a, 3), :release(a), stage(a, b)])
+  plan.add_task("second", [stage(b, c)])
+  cases: List<(List<Step>, CounterId)> = [
+    ([stage(d, d)], d),
+    ([:stream(batches(d, 1), [:repeat(0, [:advance(d, 0)])])], d),
+    ([stage(c, a)], c),
+    ([stage(c, d), stage(d, a)], d),
+    ([stage(d, a), stage(c, d)], c),
+  ]
+  before = plan.run()
+  for (script, counter) in cases {
+    expect plan.add_task("refused", script) fails error and error == :feeds_itself(counter)
+  }
+
+  expect plan.run() == before
+
+  // The refused scripts left no feed behind, two ways to one counter aren't a circle, and an
+  // advance outside the body feeds nothing.
+  plan.add_task("third", [stage(a, d), stage(d, c), :advance(a, 1)])
+  expect plan.run().outcomes.items == [:stuck, :stuck, :stuck]
+}
+
 test "a refused stream says why in words" {
   made = CounterId(2)
+  expect "{ScriptError.feeds_itself(made)}" == "the stream of counter 2 would feed itself"
   expect "{ScriptError.stream_in_loop(made)}"
     == "the stream loop that reads counter 2 is inside another loop"
   expect "{ScriptError.forward_outside_stream(made)}"
