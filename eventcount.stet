@@ -90,5 +90,8 @@ pub fn at_ticket(
   Goal { counter, base: :ticket(sequencer), scale, offset }
 }
 
-// What a stream loop reads: a counter's items, `size` at a time.
-pub fn batches(counter: CounterId, size: BatchSize) -> Batches { Batches { counter, size } }
+// What a stream loop reads: a counter's items, `size` at a time. Tasks that name the same sequencer
+// share the batches between them, and a task that names none takes them all.
+pub fn batches(counter: CounterId, size: BatchSize, shared_by: SequencerId? = none) -> Batches {
+  Batches { counter, size, shared_by }
+}

@@ -51,7 +51,7 @@ fn Scheduler.new(code: Code, options: Options) -> Scheduler {
   var kernel = Kernel()
   tasks = code.starts.items.map(_ => kernel.add_task())
   for supply in code.supplies.items { _ = kernel.add_counter(supply.producers) }
-  for _ in 0..code.sequencer_count { _ = kernel.add_sequencer() }
+  for _ in code.sequencers.items { _ = kernel.add_sequencer() }
   progress =
     SideTable<TaskId, Progress>.filled_by(code.starts.items, start => Progress { next_op: start })
   registers = List<Count>.filled(code.register_count, 0)

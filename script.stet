@@ -16,7 +16,8 @@ pub type Step =
 pub type BatchSize = Int where it >= 1
 
 // What a stream loop reads. Batch k, from 0, has the items from `k * size + 1` to `(k + 1) * size`.
-pub data Batches { counter: CounterId, size: BatchSize }
+// With a sequencer, each round's k is a ticket. Without one, the task takes every batch in order.
+pub data Batches { counter: CounterId, size: BatchSize, shared_by: SequencerId? = none }
 
 // A count that a script waits for. It's `base * scale + offset`, worked out as the wait begins.
 pub data Goal { counter: CounterId, base: Base, scale: Int, offset: Int }
@@ -39,6 +40,7 @@ pub type ScriptError =
   | stream_in_loop(CounterId)
   | forward_outside_stream(CounterId)
   | feeds_itself(CounterId)
+  | sequencer_misused(SequencerId)
 
 ScriptError is Shown {
   fn text(self) -> Text {
@@ -59,6 +61,8 @@ ScriptError is Shown {
       :forward_outside_stream(counter) =>
         "a forward to counter {Int(counter)} isn't inside a stream loop"
       :feeds_itself(counter) => "the stream of counter {Int(counter)} would feed itself"
+      :sequencer_misused(sequencer) => "sequencer {Int(sequencer)} would share out a stream, and also be used for another counter, "
+        + "another batch size or a plain ticket"
     }
   }
 }
@@ -111,15 +115,18 @@ pub type Op =
 // the counter.
 pub data Supply { producers: List<TaskId> = [], total: Count? = 0 }
 
+// A sequencer that shares out a stream has no other use, or a batch would go to nobody.
+pub type SequencerUse = unused | plain_tickets | shares_out(Batches)
+
 // Every task's script, end to end. Each ends with `exit`.
 pub type Code {
   pub readonly ops: List<Op> = [],
   pub readonly goals: List<BoundGoal> = [],
   pub readonly streams: List<StreamLoop> = [],
-  pub readonly sequencer_count: u32 = 0,
   pub readonly register_count: u32 = 1,
   pub readonly starts: SideTable<TaskId, u32> = SideTable.new(),
   pub readonly supplies: SideTable<CounterId, Supply> = SideTable.new(),
+  pub readonly sequencers: SideTable<SequencerId, SequencerUse> = SideTable.new(),
   feeds: Feeds = Feeds(),
 }
 
@@ -131,13 +138,13 @@ pub fn Code.add_counter(edit self) -> CounterId {
 }
 
 pub fn Code.add_sequencer(edit self) -> SequencerId {
-  @sequencer_count += 1
-  SequencerId(@sequencer_count - 1)
+  @sequencers.push(:unused)
+  SequencerId(@sequencers.items.size - 1)
 }
 
 // The whole script is checked first, so one that's refused leaves nothing behind.
 pub fn Code.add_task(edit self, script: [Step]) -> TaskId fails ScriptError {
-  var tickets = Set<SequencerId>()
+  var tickets = Tickets { shares: @shares_in(script) }
   @check(script, edit tickets, :top)
   check_releases(script)
   @check_feeds(script)
@@ -152,8 +159,30 @@ pub fn Code.add_task(edit self, script: [Step]) -> TaskId fails ScriptError {
 // The outermost loop that a step is in.
 type Nesting = top | in_repeat | in_stream
 
-fn Code.check(self, steps: [Step], edit tickets: Set<SequencerId>, nesting: Nesting)
-    fails ScriptError {
+// The sequencers that a script has taken from so far, and what any of its stream loops share out.
+type Tickets { taken: Set<SequencerId> = Set(), shares: Map<SequencerId, Batches> }
+
+// It fails if a sequencer already has another use in the plan, or in an earlier stream loop.
+fn Code.shares_in(self, script: [Step]) -> Map<SequencerId, Batches> fails ScriptError {
+  var shares = Map<SequencerId, Batches>()
+  for step in script {
+    :stream(batches, _) = step else continue
+    sequencer = batches.shared_by else continue
+    use = @use_of(sequencer)
+    is_free = use == :unused or use == :shares_out(batches)
+    if not is_free or shares.get_or_insert(sequencer, batches) != batches {
+      fail :sequencer_misused(sequencer)
+    }
+  }
+
+  shares
+}
+
+fn Code.use_of(self, sequencer: SequencerId) -> SequencerUse fails ScriptError {
+  @sequencers.get(sequencer) else fail :unknown_sequencer(sequencer)
+}
+
+fn Code.check(self, steps: [Step], edit tickets: Tickets, nesting: Nesting) fails ScriptError {
   for step in steps {
     match step {
       :advance(counter, _) => @check_counter(counter)
@@ -162,28 +191,33 @@ fn Code.check(self, steps: [Step], edit tickets: Set<SequencerId>, nesting: Nest
         if nesting is not :top { fail :release_in_loop(counter) }
       }
       :take_ticket(sequencer) => {
-        if Int(sequencer) >= @sequencer_count { fail :unknown_sequencer(sequencer) }
-        tickets.add(sequencer)
+        if @use_of(sequencer) is :shares_out(_) or tickets.shares.has(sequencer) {
+          fail :sequencer_misused(sequencer)
+        }
+
+        tickets.taken.add(sequencer)
       }
       :wait_any([]) => fail :no_choices
       :wait_all(goals) | :wait_any(goals) => for goal in goals {
         @check_counter(goal.counter)
         if goal.base is :round and nesting is :top { fail :round_outside_repeat }
-        if goal.base is :ticket(source) and not tickets.has(source) {
+        if goal.base is :ticket(source) and not tickets.taken.has(source) {
           fail :ticket_not_taken(source)
         }
       }
       :repeat(times, body) => {
-        held = tickets.size
+        held = tickets.taken.size
         @check(body, edit tickets, if nesting is :top { :in_repeat } else { nesting })
         if times > 0 { continue }
 
         // The steps after it can't use the tickets of a loop that never runs. They were added last.
-        for i in reverse held..tickets.size { tickets.swap_remove(tickets.key_at(i)) }
+        edit taken = tickets.taken
+        for i in reverse held..taken.size { taken.swap_remove(taken.key_at(i)) }
       }
       :stream(batches, body) => {
         @check_counter(batches.counter)
         if nesting is not :top { fail :stream_in_loop(batches.counter) }
+        if batches.shared_by is some(sequencer) { tickets.taken.add(sequencer) }
         @check(body, edit tickets, :in_stream)
       }
       :forward(counter) => {
@@ -274,8 +308,8 @@ fn Code.compile(edit self, steps: [Step], edit scope: Scope) {
       }
       :release(counter) => @ops.push(:release(counter))
       :take_ticket(sequencer) => {
-        register = scope.tickets.get_or_insert_by(sequencer, () => @add_register())
-        @ops.push(:take_ticket(sequencer, register))
+        @sequencers[sequencer] = :plain_tickets
+        @compile_ticket(sequencer, edit scope)
       }
       :wait_all(goals) => @ops.push(:wait(@compile_wait(:all_of, goals, scope)))
       :wait_any(goals) => @ops.push(:wait(@compile_wait(:any_of, goals, scope)))
@@ -300,6 +334,11 @@ fn Supply.add(edit self, task: TaskId, amount: Count?) {
   } else {
     none
   }
+}
+
+fn Code.compile_ticket(edit self, sequencer: SequencerId, edit scope: Scope) {
+  register = scope.tickets.get_or_insert_by(sequencer, () => @add_register())
+  @ops.push(:take_ticket(sequencer, register))
 }
 
 fn Code.compile_wait(edit self, mode: Mode, goals: [Goal], scope: Scope) -> WaitOp {
@@ -333,8 +372,12 @@ fn Code.compile_stream(edit self, batches: Batches, body: [Step], edit scope: Sc
   scope.rounds = rounds
   scope.stream = stream
 
-  last_item = Goal { counter: batches.counter, base: :round, scale: batches.size, offset: 0 }
-  @ops.push(:wait(WaitOp { ..@compile_wait(:all_of, [last_item], scope), stream }))
+  if batches.shared_by is some(sequencer) {
+    @sequencers[sequencer] = :shares_out(batches)
+    @compile_ticket(sequencer, edit scope)
+  }
+
+  @ops.push(:wait(WaitOp { ..@compile_wait(:all_of, [batches.last_item()], scope), stream }))
   @compile(body, edit scope)
   @ops.push(:end_batch(stream))
 
@@ -342,6 +385,19 @@ fn Code.compile_stream(edit self, batches: Batches, body: [Step], edit scope: Sc
   scope.stream = none
   missing = @add_register()
   @streams.push(StreamLoop { size: batches.size, start, end: u32(@ops.size), rounds, missing })
+}
+
+// Tickets count from 0, and rounds from 1.
+fn Batches.last_item(self) -> Goal {
+  match @shared_by {
+    some(sequencer) => Goal {
+      counter: @counter,
+      base: :ticket(sequencer),
+      scale: @size,
+      offset: @size,
+    }
+    none => Goal { counter: @counter, base: :round, scale: @size, offset: 0 }
+  }
 }
 
 fn Code.add_register(edit self) -> Register {

@@ -1,4 +1,7 @@
-import eventcount { CounterId, Options, Plan, Report, ScriptError, Step, at, at_round, batches }
+import eventcount {
+  CounterId, Options, Plan, Report, ScriptError, SequencerId, Step, at, at_round, at_ticket,
+  batches,
+}
 
 fn run_in_any_turns(plan: Plan) -> Report {
   plan.run(Options { steps_per_turn: each(1, 2, 3, 7, Int.max_value()) })
@@ -218,8 +221,118 @@ test "a stream can't feed itself, directly or through any other loops" {
   expect plan.run().outcomes.items == [:stuck, :stuck, :stuck]
 }
 
+test "three workers share a stream, and each takes one ticket that isn't a full batch" {
+  (size, batch_count, tickets) = each((1, 100, 103), (8, 13, 15))
+  var plan = Plan()
+  made = plan.add_counter("made")
+  done = plan.add_counter("done")
+  handled = plan.add_counter("batches")
+  input = batches(made, size, shared_by: plan.add_sequencer("next"))
+  plan.add_task("source", [:repeat(100, [:advance(made, 1)])])
+  for _ in 0..3 {
+    plan.add_task("worker", [:stream(input, [:forward(done), :advance(handled, 1)])])
+  }
+
+  plan.add_task("sink", [:wait_all([at(done, 100)])])
+  run = run_in_any_turns(plan)
+  expect run.all_finished() and run.values.items == [100, 100, batch_count]
+  expect run.schedule.count(event => event.action is :took_ticket(_, _)) == tickets
+}
+
+test "workers can use their tickets to write their batches in order" {
+  var plan = Plan()
+  made = plan.add_counter("made")
+  written = plan.add_counter("written")
+  next = plan.add_sequencer("next")
+  plan.add_task("source", [
+    :repeat(23, [:wait_all([at_round(written, offset: -8)]), :advance(made, 1)]),
+  ])
+  body: List<Step> = [:wait_all([at_ticket(written, next, scale: 4)]), :forward(written)]
+  for _ in 0..2 {
+    plan.add_task("worker", [:stream(batches(made, 4, shared_by: next), body)])
+  }
+
+  run = run_in_any_turns(plan)
+  rises = run.schedule.filter_map(event => {
+    if event.action is :advanced(counter, value) and counter == written { value } else { none }
+  })
+
+  expect run.all_finished() and rises == [4, 8, 12, 16, 20, 23]
+}
+
+test "a refused script leaves a plan with a shared stream as it was" {
+  var plan = Plan()
+  [x, y, z] = ["x", "y", "z"].map(name => plan.add_counter(name)) else panic("there are three")
+  s = plan.add_sequencer("s")
+  plan.add_task("reader", [:stream(batches(x, 2, shared_by: s), [:forward(y)])])
+  cases: List<(List<Step>, ScriptError)> = [
+    ([:stream(batches(y, 1), [:advance(x, 1)])], :feeds_itself(y)),
+    ([stage(z, z)], :feeds_itself(z)),
+    ([:stream(batches(x, 3, shared_by: s), [])], :sequencer_misused(s)),
+    ([:take_ticket(s)], :sequencer_misused(s)),
+    ([:advance(z, 1), :release(z), :advance(z, 1)], :advance_after_release(z)),
+    ([:repeat(2, [:forward(z)])], :forward_outside_stream(z)),
+  ]
+  before = plan.run()
+  for (script, expected) in cases {
+    expect plan.add_task("refused", script) fails error and error == expected
+    expect plan.run() == before
+  }
+
+  expect plan.add_task("accepted", [
+    :stream(batches(y, 1), [:wait_all([at(x, 1)]), :forward(z)]),
+  ]) succeeds
+}
+
+test "a sequencer that shares out a stream has no other use, whichever comes first" {
+  var plan = Plan()
+  x = plan.add_counter("x")
+  y = plan.add_counter("y")
+  _ = plan.add_sequencer("unused")
+  s = plan.add_sequencer("s")
+  share = Step.stream(batches(x, 2, shared_by: s), [])
+  other = each(
+    Step.stream(batches(y, 2, shared_by: s), []),
+    Step.stream(batches(x, 3, shared_by: s), []),
+    Step.take_ticket(s),
+    Step.repeat(0, [:take_ticket(s)]),
+    Step.stream(batches(y, 1), [:take_ticket(s)]),
+  )
+  (first, second) = each((share, other), (other, share))
+  expect plan.add_task("both", [first, second]) fails error and error == :sequencer_misused(s)
+  plan.add_task("first", [first, first])
+  plan.add_task("again", [first])
+  expect plan.add_task("second", [second]) fails error and error == :sequencer_misused(s)
+}
+
+test "a goal can only use a stream loop's ticket once the loop has begun" {
+  var plan = Plan()
+  made = plan.add_counter("made")
+  next = plan.add_sequencer("next")
+  share = Step.stream(batches(made, 2, shared_by: next), [])
+  wait = Step.wait_all([at_ticket(made, next)])
+  expect plan.add_task("a", [
+    :stream(batches(made, 2, shared_by: SequencerId(1)), []),
+  ]) fails :unknown_sequencer(_)
+  expect plan.add_task("a", [wait, share]) fails :ticket_not_taken(_)
+  plan.add_task("a", [:advance(made, 3), :release(made), share, wait])
+  expect plan.run().schedule_text() == """
+    a advances made to 3
+    a releases made
+    a takes ticket 0 from next
+    a already has made >= 2
+    a takes ticket 1 from next
+    a reaches the end of made, with 1 item left
+    a already has made >= 1
+    a exits
+    """
+}
+
 test "a refused stream says why in words" {
   made = CounterId(2)
+  expect "{ScriptError.sequencer_misused(SequencerId(3))}"
+    == "sequencer 3 would share out a stream, and also be used for another counter, "
+      + "another batch size or a plain ticket"
   expect "{ScriptError.feeds_itself(made)}" == "the stream of counter 2 would feed itself"
   expect "{ScriptError.stream_in_loop(made)}"
     == "the stream loop that reads counter 2 is inside another loop"
