@@ -1,7 +1,8 @@
 // Runs random plans, and follows each schedule on the model, with the scripts' loops written out.
+// A stream loop is written out a batch at a time.
 import eventcount {
-  Action, Base, CounterId, Event, Goal, Options, Outcome, Plan, Report, SequencerId, Step, TaskId,
-  Threshold,
+  Action, Base, Batches, CounterId, Event, Goal, Options, Outcome, Plan, Report, SequencerId, Step,
+  TaskId, Threshold, at,
 }
 import random { Rng }
 import ../kernel { Mode }
@@ -9,6 +10,12 @@ import ./model { Model, Wait }
 
 const counter_count = 3
 const sequencer_count = 2
+
+// No task advances this one, so a wait for it fails.
+const gate = CounterId(counter_count)
+
+// After the plain sequencers, each counter has one that may share it out.
+const all_sequencers = sequencer_count + counter_count
 
 fn random_goals(edit rng: Rng, is_in_repeat: Bool) -> List<Goal> {
   size = 1 + rng.below(2)
@@ -43,6 +50,51 @@ fn random_steps(edit rng: Rng, depth: Int) -> List<Step> {
   steps
 }
 
+// A body only advances later counters than the one that it reads, so no stream feeds itself.
+fn random_stream(edit rng: Rng, shared_size: Int) -> Step {
+  input = [0, 0, 1][rng.below(3)]
+  counter = CounterId(input)
+  batches = if rng.below(2) == 0 {
+    Batches { counter, size: 1 + rng.below(3) }
+  } else {
+    Batches { counter, size: shared_size, shared_by: SequencerId(sequencer_count + input) }
+  }
+
+  steps = random_steps(edit rng, depth: 1)
+  :stream(batches, into_body(edit rng, steps, batches))
+}
+
+fn into_body(edit rng: Rng, steps: [Step], batches: Batches) -> List<Step> {
+  first_output = Int(batches.counter) + 1
+  steps.map(step => match step {
+    :advance(_, amount) => {
+      output = CounterId(first_output + rng.below(counter_count - first_output))
+      if rng.below(2) == 0 { Step.forward(output) } else { Step.advance(output, amount) }
+    }
+    :repeat(times, body) => Step.repeat(times, into_body(edit rng, body, batches))
+    :wait_all([goal]) if batches.shared_by is some(sequencer) =>
+      Step.wait_all([Goal { ..goal, base: :ticket(sequencer) }])
+    else => step
+  })
+}
+
+// Makes a script a source or a reader. It often loses its other steps, or few streams would close.
+fn give_role(edit rng: Rng, edit script: List<Step>, is_source: Bool, shared_size: Int) {
+  if rng.below(3) > 0 { script.clear() }
+  for _ in 0..1 + rng.below(2) {
+    step = if is_source {
+      Step.repeat(1 + rng.below(3), [:advance(CounterId(0), 1 + rng.below(2))])
+    } else {
+      random_stream(edit rng, shared_size)
+    }
+
+    position = rng.below(script.size + 1)
+    script.insert(position, step)
+  }
+
+  if rng.below(5) == 0 { script.push(:wait_all([at(gate, 1)])) }
+}
+
 // Releases some of the counters that a script advances, anywhere after their last advances.
 fn add_releases(edit rng: Rng, edit script: List<Step>) {
   for i in 0..counter_count {
@@ -53,7 +105,7 @@ fn add_releases(edit rng: Rng, edit script: List<Step>) {
   }
 }
 
-// Writes a script out with no loops.
+// Writes a script out with no repeats, except in its stream loops.
 fn unrolled(script: [Step]) -> List<Step> {
   var rounds = Map<Text, Int>()
   unroll(script, "", edit rounds)
@@ -71,7 +123,8 @@ fn unroll(steps: [Step], path: Str, edit rounds: Map<Text, Int>) -> List<Step> {
       }
       :wait_all(goals) => flat.push(:wait_all(goals.map(goal => in_round(goal, round))))
       :wait_any(goals) => flat.push(:wait_any(goals.map(goal => in_round(goal, round))))
-      else => flat.push(step)
+      :advance(_, _) | :release(_) | :take_ticket(_) | :stream(_, _) | :forward(_) =>
+        flat.push(step)
     }
   }
 
@@ -83,9 +136,17 @@ fn in_round(goal: Goal, round: Int) -> Goal {
   Goal { ..goal, base: :zero, offset: round * goal.scale + goal.offset }
 }
 
+// How far a task has got with the stream loop that's next in its steps.
+data Reading {
+  rounds: Map<Text, Int> = Map(),
+  has_ticket: Bool = false,
+  awaited_batch: Int? = none,
+}
+
 data Actor {
   steps: Deque<Step>,
-  tickets: [Int; sequencer_count] = [0; sequencer_count],
+  reading: Reading = Reading {},
+  tickets: [Int; all_sequencers] = [0; all_sequencers],
   last_wait: List<Threshold> = [],
   has_failed: Bool = false,
 }
@@ -95,7 +156,8 @@ data Replay {
   actors: List<Actor>,
   ready: Deque<TaskId>,
   model: Model = Model {},
-  next_tickets: [Int; sequencer_count] = [0; sequencer_count],
+  next_tickets: [Int; all_sequencers] = [0; all_sequencers],
+  broken: Set<CounterId> = Set(),
 }
 
 fn Replay.expect_next(edit self, task: TaskId, action: Action) {
@@ -111,6 +173,7 @@ fn Replay.step(edit self, task: TaskId) {
       @expect_next(task, :advanced(counter, @model.values[Int(counter)]))
       for waiter in woken {
         @expect_next(waiter, :woke)
+        @begin_batch(waiter)
         @ready.push_back(waiter)
       }
     }
@@ -118,17 +181,76 @@ fn Replay.step(edit self, task: TaskId) {
       @expect_next(task, :released(counter))
       @expect_failures(@model.release(task, counter))
     }
-    :take_ticket(sequencer) => {
-      ticket = @next_tickets[Int(sequencer)]
-      @next_tickets[Int(sequencer)] += 1
-      @actors[Int(task)].tickets[Int(sequencer)] = ticket
-      @expect_next(task, :took_ticket(sequencer, ticket))
-    }
+    :take_ticket(sequencer) => @take_ticket(task, sequencer)
     :wait_all(goals) => @wait(task, :all_of, goals)
     :wait_any(goals) => @wait(task, :any_of, goals)
-    :repeat(_, _) => panic("loops were written out")
-    :stream(_, _) | :forward(_) => panic("these plans have no streams")
+    :stream(batches, _) => {
+      @actors[Int(task)].steps.push_front(step)
+      @read(task, batches)
+    }
+    :repeat(_, _) | :forward(_) => panic("loops were written out")
   }
+}
+
+fn Replay.take_ticket(edit self, task: TaskId, sequencer: SequencerId) {
+  ticket = @next_tickets[Int(sequencer)]
+  @next_tickets[Int(sequencer)] += 1
+  @actors[Int(task)].tickets[Int(sequencer)] = ticket
+  @expect_next(task, :took_ticket(sequencer, ticket))
+}
+
+// Takes a round's ticket, or else waits for its batch.
+fn Replay.read(edit self, task: TaskId, batches: Batches) {
+  edit actor = @actors[Int(task)]
+  if batches.shared_by is some(sequencer) and not actor.reading.has_ticket {
+    actor.reading.has_ticket = true
+    return @take_ticket(task, sequencer)
+  }
+
+  batch = match batches.shared_by {
+    some(sequencer) => actor.tickets[Int(sequencer)]
+    none => actor.reading.rounds.get("") else 0
+  }
+
+  actor.reading.awaited_batch = batch
+  @wait(task, :all_of, [at(batches.counter, (batch + 1) * batches.size)])
+}
+
+// If a task was waiting for a batch, this writes out the body for those of its items that exist,
+// and returns how many they are.
+fn Replay.begin_batch(edit self, task: TaskId) -> ignorable Int? {
+  edit actor = @actors[Int(task)]
+  batch = try actor.reading.awaited_batch.take()
+  some(:stream(batches, body)) = actor.steps.first() else panic("the loop is still to come")
+  wanted = List.filled_by(batches.size, i => batch * batches.size + 1 + i)
+  items = wanted.count(item => item <= @model.values[Int(batches.counter)])
+
+  actor.reading.has_ticket = false
+  actor.reading.rounds.increment("")
+  pass = if items > 0 { unroll(body, "", edit actor.reading.rounds) } else { [] }
+  if items < wanted.size {
+    _ = actor.steps.pop_front()
+    actor.reading = Reading {}
+  }
+
+  for step in reverse pass {
+    actor.steps.push_front(if step is :forward(counter) { :advance(counter, items) } else { step })
+  }
+
+  items
+}
+
+// What the schedule should show for a wait that's out of reach: `failure`, or else a clean end.
+fn Replay.settle(edit self, task: TaskId, failure: Action) -> Action {
+  counter = @actors[Int(task)].last_wait[0].counter
+  is_clean = @model.producers[Int(counter)].size > 0 and not @broken.has(counter)
+  if is_clean and @begin_batch(task) is some(items) { return :reached_end(counter, items) }
+  @actors[Int(task)].has_failed = true
+  for i in 0..counter_count {
+    if @model.live_producers(CounterId(i)).has(task) { @broken.add(CounterId(i)) }
+  }
+
+  failure
 }
 
 fn Replay.wait(edit self, task: TaskId, mode: Mode, goals: [Goal]) {
@@ -140,8 +262,10 @@ fn Replay.wait(edit self, task: TaskId, mode: Mode, goals: [Goal]) {
 
   verdict = @model.wait(Wait { task, mode, thresholds })
   actor.last_wait = thresholds
-  actor.has_failed = verdict == :failed
-  @expect_next(task, :waited(mode, thresholds, verdict))
+  var action = Action.waited(mode, thresholds, verdict)
+  if verdict == :met { @begin_batch(task) }
+  if verdict == :failed { action = @settle(task, action) }
+  @expect_next(task, action)
 }
 
 fn Replay.exit(edit self, task: TaskId) {
@@ -154,8 +278,8 @@ fn Replay.expect_failures(edit self, waiters: [TaskId]) {
   var failed = Set.of(waiters)
   while not failed.is_empty() {
     event = @events.pop_front() else panic("the schedule ends early")
-    expect event.action == :wait_failed and failed.swap_remove(event.task)
-    @actors[Int(event.task)].has_failed = true
+    expect failed.swap_remove(event.task)
+    expect event.action == @settle(event.task, :wait_failed)
     @ready.push_back(event.task)
   }
 }
@@ -165,11 +289,16 @@ fn total(script: [Step], counter: CounterId) -> Int {
     .sum(step => if step is :advance(target, amount) and target == counter { amount } else { 0 })
 }
 
+fn scripted_total(scripts: [List<Step>], counter: CounterId) -> Int? {
+  streams = scripts.flat_map(script => script.filter(step => step is :stream(_, _)))
+  if has_advance(streams, counter) { none } else { scripts.sum(script => total(script, counter)) }
+}
+
 // This looks at the script as it's written, since a loop that never runs still makes a producer.
 fn has_advance(steps: [Step], counter: CounterId) -> Bool {
   steps.any(step => match step {
-    :advance(target, _) => target == counter
-    :repeat(_, body) => has_advance(body, counter)
+    :advance(target, _) | :forward(target) => target == counter
+    :repeat(_, body) | :stream(_, body) => has_advance(body, counter)
     else => false
   })
 }
@@ -178,7 +307,7 @@ fn replayed(scripts: [List<Step>], schedule: [Event], steps_per_turn: Int) -> Re
   tasks = List.filled_by(scripts.size, i => TaskId(i))
   actors = scripts.map(steps => Actor { steps: Deque.of(unrolled(steps)) })
   var replay = Replay { events: Deque.of(schedule), actors, ready: Deque.of(tasks) }
-  for i in 0..counter_count {
+  for i in 0..=Int(gate) {
     replay.model.add_counter(tasks.filter(task => has_advance(scripts[Int(task)], CounterId(i))))
   }
 
@@ -221,12 +350,18 @@ fn Replay.expect_explained(self, run: Report) {
 
 fn random_plan(seed: u64) -> (Plan, List<List<Step>>) {
   var rng = random.new(seed), plan = Plan(), scripts = List<List<Step>>()
-  for i in 0..counter_count { _ = plan.add_counter("counter {i}") }
+  for i in 0..=Int(gate) { _ = plan.add_counter("counter {i}") }
   opening =
     List.filled_by(sequencer_count, i => Step.take_ticket(plan.add_sequencer("sequencer {i}")))
+  for i in 0..counter_count { _ = plan.add_sequencer("sharer {i}") }
   has_releases = rng.below(2) == 0
+  has_streams = rng.below(3) > 0
+  shared_size = 1 + rng.below(3)
   for i in 0..1 + rng.below(6) {
-    var steps = opening + random_steps(edit rng, depth: 0)
+    var steps = random_steps(edit rng, depth: 0)
+    is_source = i == 0 or rng.below(6) == 0
+    if has_streams { give_role(edit rng, edit steps, is_source, shared_size) }
+    steps = opening + steps
     if has_releases { add_releases(edit rng, edit steps) }
     plan.add_task("task {i}", steps)
     scripts.push(steps)
@@ -243,7 +378,7 @@ test "a run follows its scripts, and explains every task that doesn't finish" (s
     replay.expect_explained(run)
     expect run.values.items == replay.model.values
     for shortfall in run.shortfalls {
-      expect shortfall.scripted_total == scripts.sum(script => total(script, shortfall.counter))
+      expect shortfall.scripted_total == scripted_total(scripts, shortfall.counter)
     }
   }
 }
