@@ -1,6 +1,6 @@
 // Runs each part of the package on a million tasks, items or thresholds, checks the answer, and
 // prints the time. At this size, anything that searched all the waiters would run for hours.
-import eventcount { Options, Plan, Report, Step, Threshold, at, at_round, at_ticket }
+import eventcount { Options, Plan, Report, Step, Threshold, at, at_round, at_ticket, batches }
 import random
 import ../diagnosis
 import ../kernel { Kernel }
@@ -123,6 +123,50 @@ fn row_of_circles() -> Bool {
   diagnosis.circular_waits(kernel).size == size
 }
 
+// Eight stages, whose batches don't line up with each other's or with the end.
+fn stream_pipeline() -> Bool {
+  var plan = Plan()
+  done = List.filled_by(9, i => plan.add_counter("done {i}"))
+  plan.add_task("source", [:repeat(size, [:advance(done[0], 1)])])
+  for i in 1..=8 {
+    plan.add_task("stage {i}", [:stream(batches(done[i - 1], i), [:forward(done[i])])])
+  }
+
+  run = plan.run(Options { steps_per_turn: 64, keeps_schedule: false })
+  run.all_finished() and run.values.items.all(value => value == size)
+}
+
+fn shared_stream() -> Bool {
+  var plan = Plan()
+  made = plan.add_counter("made")
+  done = plan.add_counter("done")
+  input = batches(made, 3, shared_by: plan.add_sequencer("next"))
+  for _ in 0..size / 2 {
+    plan.add_task("source", [:advance(made, 1), :release(made)])
+    plan.add_task("worker", [:stream(input, [:forward(done)])])
+  }
+
+  run = plan.run()
+  run.all_finished() and run.values[done] == size / 2
+}
+
+// The stages are added last first, and a clean end travels down all of them.
+fn chain_of_streams() -> Bool {
+  var plan = Plan()
+  done = List.filled_by(size + 1, _ => plan.add_counter("done"))
+  for i in reverse 0..size {
+    plan.add_task("link", [:stream(batches(done[i], 2), [:forward(done[i + 1])])])
+  }
+
+  plan.add_task("source", [:advance(done[0], 3)])
+  plan.add_task("ring", [:stream(batches(done[size], 1), [:forward(done[0])])]) catch error {
+    return error is :feeds_itself(_)
+      and plan.run(Options { keeps_schedule: false }).values[done[size]] == 3
+  }
+
+  false
+}
+
 fn timed<E>(name: Str, is_right: fn() -> Bool fails E) fails E {
   start = Clock.monotonic()
   if not is_right() { panic("{name} gave a wrong answer") }
@@ -139,4 +183,7 @@ fn main() {
   timed("ring", ring)
   timed("chain of choices", chain_of_choices)
   timed("row of circles", row_of_circles)
+  timed("stream pipeline", stream_pipeline)
+  timed("shared stream", shared_stream)
+  timed("chain of streams", chain_of_streams)
 }

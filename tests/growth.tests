@@ -45,7 +45,7 @@ fn Order.numbers(self, size: Int) -> List<Int> {
   numbers
 }
 
-type Call = add_counter | add_producer | wait(Mode) | advance | exit
+type Call = add_counter | add_producer | wait(Mode) | advance | release | exit
 
 // One kind of call, made as many times as there are tasks.
 data Sweep { call: Call, tasks: Order, counters: Order, counts: Order }
@@ -69,6 +69,7 @@ fn Call.make(self, edit kernel: Kernel, task: TaskId, threshold: Threshold) {
     :add_producer => kernel.add_producer(task, threshold.counter)
     :wait(mode) => _ = kernel.wait(task, mode, [threshold])
     :advance => _ = kernel.advance(task, threshold.counter)
+    :release => _ = kernel.release(task, threshold.counter)
     :exit => _ = kernel.exit(task)
   }
 }
@@ -144,6 +145,23 @@ test "a long pipeline of streams can be added in any order, as one task or as ma
         plan.add_task("stage", script)
       }
     )
+  })
+}
+
+test "a stream can have many producers and many readers" {
+  expect_modest_growth(size => {
+    var plan = Plan()
+    made = plan.add_counter("made")
+    done = plan.add_counter("done")
+    input = batches(made, 3, shared_by: plan.add_sequencer("next"))
+    steps_of(() => {
+      for _ in 0..size {
+        plan.add_task("source", [:advance(made, 1), :release(made)])
+        plan.add_task("worker", [:stream(input, [:forward(done)])])
+      }
+
+      expect plan.run().values[done] == size
+    })
   })
 }
 
