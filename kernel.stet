@@ -176,7 +176,8 @@ pub fn Kernel.is_producer(self, task: TaskId, counter: CounterId) -> Bool {
 }
 
 pub fn Kernel.has_released(self, task: TaskId, counter: CounterId) -> Bool {
-  @releases.has((task, counter))
+  // Every advance asks this, and even an empty set takes a call to search.
+  @releases.size > 0 and @releases.has((task, counter))
 }
 
 pub fn Kernel.value(self, counter: CounterId) -> Count { @counters[counter].value }
