@@ -58,34 +58,31 @@ fn Scheduler.new(code: Code, options: Options) -> Scheduler {
   Scheduler { options, kernel, progress, registers, ready: Deque.of(tasks) }
 }
 
+// Steps and the ends of rounds share one loop, since an inner one would be set up for every step.
 fn Scheduler.give_turn(edit self, code: Code, task: TaskId) fails Overflow {
-  for _ in 0..@options.steps_per_turn {
-    @step(code, task)
-    if @kernel.status(task) is not :running { return }
-  }
-
-  @ready.push_back(task)
-}
-
-fn Scheduler.step(edit self, code: Code, task: TaskId) fails Overflow {
-  if @progress[task].has_failed { return @exit(code, task) }
-
-  // Going around a loop doesn't count as a step.
-  loop {
+  var steps_left: Int = @options.steps_per_turn
+  while steps_left > 0 {
+    if @progress[task].has_failed { return @exit(code, task) }
     op = code.ops[@progress[task].next_op]
     @progress[task].next_op += 1
     match op {
-      :advance(counter, amount) => return @advance(task, counter, amount)
-      :release(counter) => return @release(code, task, counter)
-      :take_ticket(sequencer, register) => return @take_ticket(task, sequencer, register)
-      :wait(wait) => return @wait(code, task, wait)
+      :advance(counter, amount) => @advance(task, counter, amount)
+      :release(counter) => @release(code, task, counter)
+      :take_ticket(sequencer, register) => @take_ticket(task, sequencer, register)
+      :wait(wait) => @wait(code, task, wait)
       :end_round(repeat) => @end_round(task, repeat)
-      :forward(counter, stream) =>
-        return @advance(task, counter, @batch_items(code.streams[stream]))
+      :forward(counter, stream) => @advance(task, counter, @batch_items(code.streams[stream]))
       :end_batch(stream) => @end_batch(task, code.streams[stream])
-      :exit => return @exit(code, task)
+      :exit => @exit(code, task)
     }
+
+    // Going around a loop doesn't count as a step.
+    if op is :end_round(_) | :end_batch(_) { continue }
+    if @kernel.status(task) is not :running { return }
+    steps_left -= 1
   }
+
+  @ready.push_back(task)
 }
 
 fn Scheduler.end_round(edit self, task: TaskId, repeat: LoopOp) {
