@@ -146,8 +146,9 @@ pub fn Code.add_sequencer(edit self) -> SequencerId {
 pub fn Code.add_task(edit self, script: [Step]) -> TaskId fails ScriptError {
   var tickets = Tickets { shares: @shares_in(script) }
   @check(script, edit tickets, :top)
-  check_releases(script)
-  @check_feeds(script)
+  if script.any(step => step is :release(_)) { check_releases(script) }
+  if script.any(step => step is :stream(_, _)) { @check_feeds(script) }
+
   task = TaskId(@starts.items.size)
   @starts.push(u32(@ops.size))
   var scope = Scope { task }
@@ -234,8 +235,6 @@ fn Code.check_counter(self, counter: CounterId) fails ScriptError {
 
 // Each release has to come once, and after all of its counter's advances. None is inside a loop.
 fn check_releases(script: [Step]) fails ScriptError {
-  if not script.any(step => step is :release(_)) { return }
-
   var advanced = Set<CounterId>(), released = Set<CounterId>()
   for step in script {
     if step is :release(counter) {
