@@ -64,14 +64,20 @@ type Counter {
 
 fn Counter.is_undecided(self, count: Int) -> Bool { @value < count and @live_producers > 0 }
 
+// One set for the whole kernel costs nothing to the tasks and counters that have no release.
+type Releases = Set<(TaskId, CounterId)>
+
+fn is_released(releases: Releases, task: TaskId, counter: CounterId) -> Bool {
+  // Every advance and exit asks this, and even an empty set takes a call to search.
+  releases.size > 0 and releases.has((task, counter))
+}
+
 pub type Kernel {
   tasks: List<Task> = [],
   counters: List<Counter> = [],
   next_tickets: List<Count> = [],
   queues: WaitQueues = WaitQueues.new(),
-
-  // One set for the whole kernel costs nothing to the tasks and counters that have no release.
-  releases: Set<(TaskId, CounterId)> = Set(),
+  releases: Releases = Set(),
 }
   // No task is ever left waiting for what has already happened, or for what never can.
   claim every task in @tasks {
@@ -82,7 +88,8 @@ pub type Kernel {
   // The queues, the counts and the lists of producers all agree. proofs/ says how.
   claim are_tallied(@tasks, @queues.requests) and are_queued(@tasks, @counters, @queues.requests)
   claim @queues.counter_count() == @counters.size
-  claim are_enlisted(@tasks, @counters) and are_counted(@tasks, @counters)
+  claim are_enlisted(@tasks, @counters) and are_counted(@tasks, @counters, @releases)
+  claim are_of_products(@releases, @tasks)
   // What each call leaves alone.
   claim every pub method except [add_producer] {
     every i, counter in old @counters { @counters[i].producers == counter.producers }
@@ -176,8 +183,9 @@ pub fn Kernel.is_producer(self, task: TaskId, counter: CounterId) -> Bool {
 }
 
 pub fn Kernel.has_released(self, task: TaskId, counter: CounterId) -> Bool {
-  // Every advance asks this, and even an empty set takes a call to search.
-  @releases.size > 0 and @releases.has((task, counter))
+  claim result == @releases.has((task, counter))
+
+  is_released(@releases, task, counter)
 }
 
 pub fn Kernel.value(self, counter: CounterId) -> Count { @counters[counter].value }
@@ -388,6 +396,35 @@ fn drain(
 // as its exit. Returns the tasks whose waits can no longer be met, as `exit` does.
 pub fn Kernel.release(edit self, task: TaskId, counter: CounterId) -> List<TaskId> fails Refusal {
   require Int(task) < @tasks.size
+  claim never panics
+  claim terminates
+  claim succeeds
+    == ((old self).status(task) is :running
+      and (old self).is_producer(task, counter)
+      and not (old self).has_released(task, counter))
+
+  // It adds this release, and neither adds nor takes back any other.
+  claim if succeeds {
+    every other: TaskId {
+      every product: CounterId {
+        @releases.has((other, product))
+          == ((old @releases).has((other, product)) or (other == task and product == counter))
+      }
+    }
+  }
+
+  claim every i, other in old @counters { i == Int(counter) or @counters[i] == other }
+  claim if succeeds { woke_once_each(old @tasks, @tasks, result) }
+
+  // It fails exactly the waits that are now out of reach.
+  claim if succeeds {
+    every i, waiter in old @tasks {
+      is_among(i, result)
+        == (waiter.status is :waiting(mode) and is_hopeless(@counters, mode, waiter.asked))
+    }
+  }
+
+  claim if fails { identical(self, old self) }
 
   @check_running_producer(task, counter)
   @releases.add((task, counter))
@@ -403,6 +440,11 @@ fn retire(
   task: TaskId,
   counter: CounterId,
 ) -> List<TaskId> {
+  proved require Int(counter) < counters.size and queues.counter_count() == counters.size
+  proved require counters[Int(counter)].live_producers > 0
+  proved require are_tallied(tasks, queues.requests)
+    and are_queued(tasks, counters, queues.requests)
+
   spec before = counters
   edit product = counters[Int(counter)]
   product.live_producers -= 1
@@ -443,16 +485,17 @@ pub fn Kernel.exit(edit self, task: TaskId) -> List<TaskId> fails Refusal {
     invariant failed_just_the_hopeless(old @tasks, @tasks, @counters, task, failed)
     invariant are_tallied(@tasks, @queues.requests)
     invariant are_queued(@tasks, @counters, @queues.requests)
-    invariant are_enlisted(@tasks, @counters)
+    invariant are_enlisted(@tasks, @counters) and are_of_products(@releases, @tasks)
     invariant are_counted_but_for(
       @tasks,
       @counters,
+      @releases,
       task,
       (old @tasks)[Int(task)].products.keys()[i..],
     )
 
     counter = @tasks[task].products.key_at(i)
-    if @releases.has((task, counter)) { continue }
+    if is_released(@releases, task, counter) { continue }
     lost = retire(edit @tasks, edit @counters, edit @queues, task, counter)
     proof no_repeats_join(failed, lost)
     failed.append(lost)
