@@ -1,5 +1,5 @@
 # eventcount
-A kernel for staged pipelines, in which one task often only has to wait until another has finished item fifty. Its only synchronization is *eventcounts*, which are counters that only rise, and *sequencers*, which hand out consecutive tickets. Tasks wait for any or all of several thresholds. A run returns its schedule, explains every count that couldn't be reached, and names the circular waits.
+A kernel for staged pipelines, in which one task often only has to wait until another has finished item fifty. Its only synchronization is *eventcounts*, which are counters that only rise, and *sequencers*, which hand out consecutive tickets. Tasks wait for any or all of several thresholds, or read a counter as a stream until it ends. A run returns its schedule, explains every count that couldn't be reached, and names the circular waits.
 
 It's a Stet package that uses no threads, clock or files, so the same plan always gives the same run. To add it to a program, where DIR is this folder:
 
@@ -28,10 +28,13 @@ stored stopped at 49, because its producers have all exited: store (failed)
 
 | Step | What it does |
 |-|-|
-| `:advance(counter, amount)` | Raises a counter. A task that has this step is one of the counter's *producers* until it exits. |
+| `:advance(counter, amount)` | Raises a counter. A task that has this step is one of the counter's *producers* until it releases the counter or exits. |
+| `:release(counter)` | Gives up a counter and carries on. Once every producer has released it or exited, a counter *closes*, and waits beyond its final value fail. |
 | `:take_ticket(sequencer)` | Takes the next ticket, counting from 0. |
-| `:wait_all(goals)`, `:wait_any(goals)` | Waits for all of the goals, or for one. If exited producers leave that impossible, the wait fails and the task exits. |
+| `:wait_all(goals)`, `:wait_any(goals)` | Waits for all of the goals, or for one. If closed counters leave that impossible, the wait fails and the task exits. |
 | `:repeat(times, steps)` | Loops. Its *round* counts from 1, and an inner loop's carries on when the outer one goes around. |
+| `:stream(batches, steps)` | Runs its body on each batch of a counter's items, until they end. See [Streams](#streams). |
+| `:forward(counter)` | Anywhere in a stream loop's body, advances a counter by the number of items in the current batch. |
 
 A goal is `at(counter, count)`, `at_round(counter)` or `at_ticket(counter, sequencer)`. The last two also take an `offset` and a `scale`.
 
@@ -47,8 +50,39 @@ demo/main.stet runs a pipeline that finishes, one that starves and one that dead
 
     stet build demo/main.stet -o tmp/demo && tmp/demo
 
+## Streams
+A stage needn't know how many items will come. Here two workers share 48 items in batches of 5, and one of them gets the last 3.
+```stet
+import local/eventcount { Plan, at, batches }
+
+test "every item is packed" {
+  var plan = Plan()
+  made = plan.add_counter("made")
+  packed = plan.add_counter("packed")
+  input = batches(made, 5, shared_by: plan.add_sequencer("next"))
+  plan.add_task("source", [:advance(made, 48), :release(made), :wait_all([at(packed, 48)])])
+  for name in ["ann", "bob"] { plan.add_task(name, [:stream(input, [:forward(packed)])]) }
+  expect plan.run().all_finished()
+}
+```
+Batch k, counting from 0, is the items from k × size + 1 to (k + 1) × size. With `batches(counter, size)`, a task takes every batch in order. With `shared_by`, it takes a ticket each round, and that's its k. Each round waits for its batch's last item, and then runs the body, whose goals can use the round and the ticket.
+
+A stream *ends cleanly* if its counter closes, it has producers, and none of them failed before releasing it. A task then runs the body on the items that are left for it, if there are any, and goes on with its script. The schedule says so, as in `bob reaches the end of made, with 3 items left`. Any other closed stream is *broken*. Its full batches are still handled, but the wait for any other batch fails its task.
+
+An explanation doesn't say what the scripts add up to for a counter that a stream loop's body advances, and that shortfall's `scripted_total` is none.
+
+`add_task` refuses these scripts, where a forward counts as an advance:
+
+| The script | Its `ScriptError` |
+|-|-|
+| Releases a counter inside a loop, or twice | `release_in_loop`, `released_twice` |
+| Releases a counter with no earlier step that advances it, or with a later one | `release_before_advance`, `advance_after_release` |
+| Has a stream loop inside any loop, or a forward outside a stream loop | `stream_in_loop`, `forward_outside_stream` |
+| Would have a stream feed itself, directly or through the plan's other stream loops | `feeds_itself` |
+| Would have one sequencer share out a stream, and also serve another counter, another batch size or a plain ticket | `sequencer_misused` |
+
 ## With a scheduler of your own
-The scripts run on a `Kernel`, which you can also drive yourself. `advance` returns the tasks that it woke, and `exit` returns those whose waits it failed. The module `diagnosis` can be asked at any time.
+The scripts run on a `Kernel`, which you can also drive yourself. `advance` returns the tasks that it woke, and `release` and `exit` return those whose waits they failed. The module `diagnosis` can be asked at any time.
 ```stet
 import local/eventcount/diagnosis
 import local/eventcount/kernel { Kernel, Threshold }
@@ -69,34 +103,40 @@ test "the consumer gets item fifty, but never item sixty" {
   expect diagnosis.circular_waits(kernel) == []
 }
 ```
-Use an id only with the kernel or the plan that gave it out. Ids aren't reused, so a kernel keeps a small record of each task that has exited, and of each counter that has closed.
+Use an id only with the kernel or the plan that gave it out. Ids aren't reused, so a kernel keeps a small record of each task that has exited, of each release, and of each counter that has closed.
 
 ## Speed
 Each counter keeps its waiters in a heap, so each threshold takes logarithmic time to add, meet or withdraw, and an advance that meets none takes constant time. A queue gives back its memory as it empties.
 
 `diagnosis` starts afresh at each call, so ask it when work has stalled, and not after every step. `stall` looks at all of a counter's producers, and `circular_waits` at the whole kernel, including the tasks that have exited. That usually takes linear time, and at worst n√n. A hundred thousand circles, all tied to one supervisor, take about four seconds.
 
-In test/scale.stet, eight stages pass on a million items in about half a second, or 30 ns a step. A million tasks take about a second to build and run, whether they queue for one lock, fail in a chain or wait in one great circle.
+To see whether a stream would feed itself, `add_task` searches the stages before a new loop and those after it, and stops when either side runs out. That's quick for a pipeline in any order, but quadratic if many loops each link two parts that are already long. Adding a bypass around each of 10,000 stages takes about two seconds.
+
+In test/scale.stet, eight stages pass on a million items in about half a second, or 30 ns a step. A million tasks take about a second to build and run, whether they queue for one lock, fail in a chain or wait in one great circle, and so do a million that share a stream or pass one along.
 
 ## What's proved
 These are proved of the `Kernel`, whatever calls were made on it before:
 - An advance wakes exactly the waiting tasks whose conditions it completes, once each. It changes no other task's status or wait, and no other counter.
-- A counter is closed exactly when all of its producers have exited, and its producers are just the tasks that were named for it.
-- An exit fails exactly the blocked waits that closed counters now rule out, once each. A threshold that was met stays met, so it never fails a wait. Every other task keeps its status and its wait.
+- A counter is closed exactly when all of its producers have released it or exited, and its producers are just the tasks that were named for it.
+- An exit or a release fails exactly the blocked waits that closed counters now rule out, once each. A threshold that was met stays met, so it never fails a wait. Every other task keeps its status and its wait.
 - A new wait is met at once exactly when its counters have already reached what it asks for, even if they're closed. It fails at once exactly when closed counters rule it out.
 - No task is ever left waiting for what has already happened, or for what closed counters rule out. `awaited` has just the thresholds of its wait that are still undecided.
 - No counter ever falls, and one that's closed stays closed, at the same value.
 - A sequencer's tickets are consecutive from 0 and never repeat, whatever other calls come between them.
-- An advance is accepted exactly when its task is a running producer and the new value fits in an Int. A refused call changes nothing. Nor does a script that a `Plan` refuses.
+- A release is accepted exactly when its task is a running producer that hasn't released the counter. It changes no other counter, and no call takes it back. `add_producer` refuses that task from then on.
+- An advance is accepted exactly when a release would be, and the new value fits in an Int. A refused call changes nothing. Nor does a script that a `Plan` refuses.
 - Each counter's queue gives up its lowest count first, and among equal counts the earliest to arrive. It loses no threshold and invents none.
-- `diagnosis.stall` is none exactly when one of the counter's producers is running. Otherwise it says truly that there are none, that they've all exited, or which of them are waiting.
-- `advance` and `exit` always end and never panic, given one of the kernel's own tasks and enough memory.
+- `diagnosis.stall` is none exactly when one of the counter's producers is running and hasn't released it. Otherwise it says truly that there are none, that they've all exited, which released it while the rest exited, or which are waiting and haven't released it.
+- `advance`, `release` and `exit` always end and never panic, given one of the kernel's own tasks and enough memory.
 
 The other calls are only proved for when they return. Their lookups are checked at run time, so they may panic at an id that's out of range, or past 2^32 tasks, counters or queued thresholds. Nothing can tell that an id which is in range came from another kernel.
 
-Nothing is proved of a run of a `Plan`, or of finding circular waits. These are only tested, by examples and by comparing random runs with plain versions:
+Nothing is proved of a run of a `Plan`, including its streams, or of which scripts it refuses, or of finding circular waits. These are only tested, by examples and by comparing random runs with plain versions:
 - The order of the list that an advance returns, the order of `awaited`, and which reason a refusal gives.
 - A schedule follows its scripts, with the right producers and goals, and a failed wait ends its task.
+- Each item of a stream is in exactly one batch of a task that reads alone, or of the tasks that share it.
+- A broken stream never passes for one that ended cleanly.
+- A script is refused for its releases and streams just when the table above says, and every run ends.
 - A run without a schedule has the same report in every other way.
 - Each task that fails or is stuck gets the right explanation.
 - The circular waits are the same as those found by trying every set of tasks, and each cycle is made of real waits, with their counts.
