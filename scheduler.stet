@@ -3,7 +3,7 @@
 import ./diagnosis
 import ./kernel { Count, CounterId, Kernel, SequencerId, TaskId, Threshold }
 import ./report { Action, Event, Names, Outcome, Report, Shortfall, Unreached }
-import ./script { Code, LoopOp, Register, StreamLoop, WaitOp }
+import ./script { Code, LoopOp, Register, StreamLoop, WaitOp, exit_op }
 
 pub type TurnLength = Int where it >= 1
 
@@ -24,8 +24,10 @@ Overflow is Shown {
   }
 }
 
-// How far a task has got. A task whose wait has failed exits at its next step.
-type Progress { next_op: u32, has_failed: Bool = false }
+// How far a task has got, and the op of its failed wait, if it has one.
+type Progress { next_op: u32, failed_op: u32? = none }
+
+fn Progress.has_failed(self) -> Bool { @failed_op is not none }
 
 type Scheduler {
   options: Options,
@@ -62,7 +64,6 @@ fn Scheduler.new(code: Code, options: Options) -> Scheduler {
 fn Scheduler.give_turn(edit self, code: Code, task: TaskId) fails Overflow {
   var steps_left: Int = @options.steps_per_turn
   while steps_left > 0 {
-    if @progress[task].has_failed { return @exit(code, task) }
     op = code.ops[@progress[task].next_op]
     @progress[task].next_op += 1
     match op {
@@ -129,7 +130,7 @@ fn Scheduler.wait(edit self, code: Code, task: TaskId, wait: WaitOp) fails Overf
   verdict = @kernel.wait(task, wait.mode, @thresholds) catch _ { panic("a ready task is running") }
   if verdict == :failed {
     if @come_to_clean_end(code, task) { return }
-    @progress[task].has_failed = true
+    @fail_wait(task)
   }
 
   // `record` tests this too, but only after the thresholds have been copied.
@@ -156,8 +157,15 @@ fn Scheduler.resume_failed(edit self, code: Code, waiters: [TaskId]) {
     @ready.push_back(waiter)
     if @come_to_clean_end(code, waiter) { continue }
     @record(waiter, :wait_failed)
-    @progress[waiter].has_failed = true
+    @fail_wait(waiter)
   }
+}
+
+// The task's latest step was a wait, which has failed. It exits at its next step.
+fn Scheduler.fail_wait(edit self, task: TaskId) {
+  edit progress = @progress[task]
+  progress.failed_op = progress.next_op - 1
+  progress.next_op = exit_op
 }
 
 // The kernel has failed a task's wait. If that was for a batch of a stream that ended cleanly, this
@@ -185,15 +193,15 @@ fn Scheduler.has_ended_cleanly(edit self, counter: CounterId) -> Bool {
     producers = @kernel.producers(counter)
     producers.size > 0
       and producers.all(
-        task => @kernel.has_released(task, counter) or not @progress[task].has_failed
+        task => @kernel.has_released(task, counter) or not @progress[task].has_failed()
       )
   })
 }
 
-// The wait that a task is in, or that has just failed.
+// The wait that a task is in, or that has failed.
 fn Scheduler.last_wait(self, code: Code, task: TaskId) -> WaitOp {
-  :wait(wait) =
-    code.ops[@progress[task].next_op - 1] else panic("the task's latest step was a wait")
+  op = @progress[task].failed_op else (@progress[task].next_op - 1)
+  :wait(wait) = code.ops[op] else panic("the task failed at a wait, or its latest step was one")
   wait
 }
 
@@ -203,7 +211,7 @@ fn Scheduler.record(edit self, task: TaskId, take action: Action) {
 
 fn Scheduler.outcome(self, task: TaskId) -> Outcome {
   match @kernel.status(task) {
-    :exited => if @progress[task].has_failed { :failed } else { :finished }
+    :exited => if @progress[task].has_failed() { :failed } else { :finished }
     :waiting(_) => :stuck
     :running => panic("a run goes on while any task is running")
   }

@@ -118,9 +118,12 @@ pub data Supply { producers: List<TaskId> = [], total: Count? = 0 }
 // A sequencer that shares out a stream has no other use, or a batch would go to nobody.
 pub type SequencerUse = unused | plain_tickets | shares_out(Batches)
 
-// Every task's script, end to end. Each ends with `exit`.
+// Where a task goes to exit after a failed wait.
+pub const exit_op: u32 = 0
+
+// The `exit_op`, and then every task's script, end to end. Each ends with `exit`.
 pub type Code {
-  pub readonly ops: List<Op> = [],
+  pub readonly ops: List<Op> = [:exit],
   pub readonly goals: List<BoundGoal> = [],
   pub readonly streams: List<StreamLoop> = [],
   pub readonly register_count: u32 = 1,
