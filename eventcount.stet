@@ -52,8 +52,9 @@ pub fn Plan.add_sequencer(edit self, name: Str) -> SequencerId {
   @code.add_sequencer()
 }
 
-// Adds a task, which exits at the end of its script, or as soon as one of its waits fails. A script
-// that's refused leaves the plan as it was.
+// Adds a task, which exits at the end of its script. If one of its waits fails, it only runs the
+// cleanups of the blocks that it's in, and exits. A script that's refused leaves the plan as it
+// was.
 pub fn Plan.add_task(edit self, name: Str, steps: [Step]) -> ignorable TaskId fails ScriptError {
   claim if fails { identical(self, old self) }
 

@@ -3,7 +3,7 @@
 import ./diagnosis
 import ./kernel { Count, CounterId, Kernel, SequencerId, TaskId, Threshold }
 import ./report { Action, Event, Names, Outcome, Report, Shortfall, Unreached }
-import ./script { Code, LoopOp, Register, StreamLoop, WaitOp, exit_op }
+import ./script { CleanupId, Code, LoopOp, Register, StreamLoop, WaitOp }
 
 pub type TurnLength = Int where it >= 1
 
@@ -37,7 +37,7 @@ type Scheduler {
   ready: Deque<TaskId>,
   schedule: List<Event> = [],
   // Whether each closed stream ended cleanly, so that its readers needn't each ask all its
-  // producers.
+  // producers. A release by a task that has failed settles it sooner.
   is_clean: Map<CounterId, Bool> = Map(),
   // The latest wait's, which are kept here to reuse their memory.
   thresholds: List<Threshold> = [],
@@ -74,11 +74,12 @@ fn Scheduler.give_turn(edit self, code: Code, task: TaskId) fails Overflow {
       :end_round(repeat) => @end_round(task, repeat)
       :forward(counter, stream) => @advance(task, counter, @batch_items(code.streams[stream]))
       :end_batch(stream) => @end_batch(task, code.streams[stream])
+      :end_cleanup(outer) => @end_cleanup(code, task, outer)
       :exit => @exit(code, task)
     }
 
-    // Going around a loop doesn't count as a step.
-    if op is :end_round(_) | :end_batch(_) { continue }
+    // Going around a loop doesn't count as a step, and nor does leaving a block.
+    if op is :end_round(_) | :end_batch(_) | :end_cleanup(_) { continue }
     if @kernel.status(task) is not :running { return }
     steps_left -= 1
   }
@@ -99,6 +100,10 @@ fn Scheduler.batch_items(self, stream: StreamLoop) -> Count {
 fn Scheduler.end_batch(edit self, task: TaskId, stream: StreamLoop) {
   @registers[stream.rounds] += 1
   if @registers[stream.missing] == 0 { @progress[task].next_op = stream.start }
+}
+
+fn Scheduler.end_cleanup(edit self, code: Code, task: TaskId, outer: CleanupId) {
+  if @progress[task].has_failed() { @progress[task].next_op = code.cleanups[outer] }
 }
 
 fn Scheduler.advance(edit self, task: TaskId, counter: CounterId, amount: Count) fails Overflow {
@@ -130,7 +135,7 @@ fn Scheduler.wait(edit self, code: Code, task: TaskId, wait: WaitOp) fails Overf
   verdict = @kernel.wait(task, wait.mode, @thresholds) catch _ { panic("a ready task is running") }
   if verdict == :failed {
     if @come_to_clean_end(code, task) { return }
-    @fail_wait(task)
+    @fail_wait(code, task)
   }
 
   // `record` tests this too, but only after the thresholds have been copied.
@@ -142,6 +147,8 @@ fn Scheduler.release(edit self, code: Code, task: TaskId, counter: CounterId) {
     panic("a script releases a counter once, and only if it advances it")
   }
 
+  // This is a cleanup's release, and the task failed before it.
+  if @progress[task].has_failed() { @is_clean[counter] = false }
   @record(task, :released(counter))
   @resume_failed(code, failed)
 }
@@ -157,15 +164,16 @@ fn Scheduler.resume_failed(edit self, code: Code, waiters: [TaskId]) {
     @ready.push_back(waiter)
     if @come_to_clean_end(code, waiter) { continue }
     @record(waiter, :wait_failed)
-    @fail_wait(waiter)
+    @fail_wait(code, waiter)
   }
 }
 
-// The task's latest step was a wait, which has failed. It exits at its next step.
-fn Scheduler.fail_wait(edit self, task: TaskId) {
+// The task's latest step was a wait, which has failed. It goes to its innermost cleanup, or exits.
+fn Scheduler.fail_wait(edit self, code: Code, task: TaskId) {
+  cleanup = @last_wait(code, task).on_failure
   edit progress = @progress[task]
   progress.failed_op = progress.next_op - 1
-  progress.next_op = exit_op
+  progress.next_op = code.cleanups[cleanup]
 }
 
 // The kernel has failed a task's wait. If that was for a batch of a stream that ended cleanly, this
@@ -218,7 +226,7 @@ fn Scheduler.outcome(self, task: TaskId) -> Outcome {
 }
 
 // The thresholds that were never met, of the wait that a task failed at or is stuck in. The task
-// has taken no step of its script since, so its registers are as they were then.
+// has run nothing but cleanups since, so its registers are as they were then.
 fn Scheduler.unmet_thresholds(self, code: Code, task: TaskId) -> List<Threshold> {
   if @outcome(task) is :finished { return [] }
   wait = @last_wait(code, task)

@@ -12,6 +12,7 @@ pub type Step =
   | repeat(Count, List<Step>)
   | stream(Batches, List<Step>)
   | forward(CounterId)
+  | block(List<Step>, List<Step>)  // A body, and a cleanup that runs even if a wait in it fails.
 
 pub type BatchSize = Int where it >= 1
 
@@ -41,6 +42,10 @@ pub type ScriptError =
   | forward_outside_stream(CounterId)
   | feeds_itself(CounterId)
   | sequencer_misused(SequencerId)
+  | wait_in_cleanup
+  | ticket_in_cleanup
+  | loop_in_cleanup
+  | block_in_cleanup
 
 ScriptError is Shown {
   fn text(self) -> Text {
@@ -63,6 +68,10 @@ ScriptError is Shown {
       :feeds_itself(counter) => "the stream of counter {Int(counter)} would feed itself"
       :sequencer_misused(sequencer) => "sequencer {Int(sequencer)} would share out a stream, and also be used for another counter, "
         + "another batch size or a plain ticket"
+      :wait_in_cleanup => "a block's cleanup waits"
+      :ticket_in_cleanup => "a block's cleanup takes a ticket"
+      :loop_in_cleanup => "a block's cleanup has a loop"
+      :block_in_cleanup => "a block's cleanup has another block"
     }
   }
 }
@@ -84,7 +93,18 @@ pub fn BoundGoal.threshold(self, registers: [Count]) -> Threshold? {
 }
 
 // A wait's goals are `Code.goals[first..end]`. A stream loop's wait has one, its batch's last item.
-pub data WaitOp { mode: Mode, first: u32, end: u32, stream: StreamId? = none }
+pub data WaitOp {
+  mode: Mode,
+  first: u32,
+  end: u32,
+  stream: StreamId? = none,
+  on_failure: CleanupId,
+}
+
+pub type CleanupId = index of Code.cleanups
+
+// Outside every block, there's nothing to do but exit.
+const no_cleanup = CleanupId(0)
 
 // The end of a `repeat` whose body begins at `start`. Its register counts the finished rounds.
 pub data LoopOp { times: Count, start: u32, rounds: Register }
@@ -108,6 +128,7 @@ pub type Op =
   | end_round(LoopOp)
   | forward(CounterId, StreamId)
   | end_batch(StreamId)
+  | end_cleanup(CleanupId)  // A task that has failed goes on to this one, of the block around it.
   | exit
 
 // The tasks whose scripts advance a counter, and its value if they all run to their ends. Like the
@@ -118,14 +139,12 @@ pub data Supply { producers: List<TaskId> = [], total: Count? = 0 }
 // A sequencer that shares out a stream has no other use, or a batch would go to nobody.
 pub type SequencerUse = unused | plain_tickets | shares_out(Batches)
 
-// Where a task goes to exit after a failed wait.
-pub const exit_op: u32 = 0
-
-// The `exit_op`, and then every task's script, end to end. Each ends with `exit`.
+// An `exit` for `no_cleanup`, and then every task's script, end to end. Each ends with `exit`.
 pub type Code {
   pub readonly ops: List<Op> = [:exit],
   pub readonly goals: List<BoundGoal> = [],
   pub readonly streams: List<StreamLoop> = [],
+  pub readonly cleanups: List<u32> = [0],  // The op at which each begins.
   pub readonly register_count: u32 = 1,
   pub readonly starts: SideTable<TaskId, u32> = SideTable.new(),
   pub readonly supplies: SideTable<CounterId, Supply> = SideTable.new(),
@@ -147,10 +166,16 @@ pub fn Code.add_sequencer(edit self) -> SequencerId {
 
 // The whole script is checked first, so one that's refused leaves nothing behind.
 pub fn Code.add_task(edit self, script: [Step]) -> TaskId fails ScriptError {
-  var tickets = Tickets { shares: @shares_in(script) }
+  outline: [Step] = if script.any(step => step is :block(_, _)) {
+    unblocked(script)
+  } else {
+    script
+  }
+
+  var tickets = Tickets { shares: @shares_in(outline) }
   @check(script, edit tickets, :top)
-  if script.any(step => step is :release(_)) { check_releases(script) }
-  if script.any(step => step is :stream(_, _)) { @check_feeds(script) }
+  if outline.any(step => step is :release(_)) { check_releases(outline) }
+  if outline.any(step => step is :stream(_, _)) { @check_feeds(outline) }
 
   task = TaskId(@starts.items.size)
   @starts.push(u32(@ops.size))
@@ -158,6 +183,25 @@ pub fn Code.add_task(edit self, script: [Step]) -> TaskId fails ScriptError {
   @compile(script, edit scope)
   @ops.push(:exit)
   task
+}
+
+// Writes out each block that's in no loop, as its body followed by its cleanup. That brings the
+// releases and the stream loops to the top, where the checks of a whole script look for them.
+fn unblocked(script: [Step]) -> List<Step> {
+  var outline = List<Step>()
+  add_unblocked(script, edit outline)
+  outline
+}
+
+fn add_unblocked(steps: [Step], edit outline: List<Step>) {
+  for step in steps {
+    if step is :block(body, cleanup) {
+      add_unblocked(body, edit outline)
+      add_unblocked(cleanup, edit outline)
+    } else {
+      outline.push(step)
+    }
+  }
 }
 
 // The outermost loop that a step is in.
@@ -228,6 +272,23 @@ fn Code.check(self, steps: [Step], edit tickets: Tickets, nesting: Nesting) fail
         @check_counter(counter)
         if nesting is not :in_stream { fail :forward_outside_stream(counter) }
       }
+      :block(body, cleanup) => {
+        @check(body, edit tickets, nesting)
+        check_cleanup(cleanup)
+        @check(cleanup, edit tickets, nesting)
+      }
+    }
+  }
+}
+
+fn check_cleanup(cleanup: [Step]) fails ScriptError {
+  for step in cleanup {
+    match step {
+      :advance(_, _) | :forward(_) | :release(_) => {}
+      :wait_all(_) | :wait_any(_) => fail :wait_in_cleanup
+      :take_ticket(_) => fail :ticket_in_cleanup
+      :repeat(_, _) | :stream(_, _) => fail :loop_in_cleanup
+      :block(_, _) => fail :block_in_cleanup
     }
   }
 }
@@ -277,6 +338,10 @@ fn Step.add_outputs(self, edit outputs: List<CounterId>) {
   match self {
     :advance(counter, _) | :forward(counter) => outputs.push(counter)
     :repeat(_, body) | :stream(_, body) => for step in body { step.add_outputs(edit outputs) }
+    :block(body, cleanup) => {
+      for step in body { step.add_outputs(edit outputs) }
+      for step in cleanup { step.add_outputs(edit outputs) }
+    }
     :release(_) | :take_ticket(_) | :wait_all(_) | :wait_any(_) => {}
   }
 }
@@ -286,6 +351,7 @@ type Scope {
   task: TaskId,
   rounds: Register? = none,
   stream: StreamId? = none,
+  cleanup: CleanupId = no_cleanup,
   passes: Count = 1,  // How many times the repeats around the step run it, up to the largest Int.
   tickets: Map<SequencerId, Register> = Map(),
 }
@@ -324,6 +390,7 @@ fn Code.compile(edit self, steps: [Step], edit scope: Scope) {
         @supplies[counter].add(scope.task, none)
         @ops.push(:forward(counter, scope.stream else panic("the script was checked")))
       }
+      :block(body, cleanup) => @compile_block(body, cleanup, edit scope)
     }
   }
 }
@@ -350,7 +417,7 @@ fn Code.compile_wait(edit self, mode: Mode, goals: [Goal], scope: Scope) -> Wait
     @goals.push(BoundGoal { goal, register })
   }
 
-  WaitOp { mode, first, end: u32(@goals.size) }
+  WaitOp { mode, first, end: u32(@goals.size), on_failure: scope.cleanup }
 }
 
 fn Code.compile_repeat(edit self, times: Count, body: [Step], edit scope: Scope) {
@@ -387,6 +454,22 @@ fn Code.compile_stream(edit self, batches: Batches, body: [Step], edit scope: Sc
   scope.stream = none
   missing = @add_register()
   @streams.push(StreamLoop { size: batches.size, start, end: u32(@ops.size), rounds, missing })
+}
+
+fn Code.compile_block(edit self, body: [Step], cleanup: [Step], edit scope: Scope) {
+  // An op that isn't a step would keep a `repeat` with nothing to do from being left out.
+  if cleanup.is_empty() { return @compile(body, edit scope) }
+
+  // The body's waits refer to the cleanup before it's known where that begins.
+  id = CleanupId(@cleanups.size)
+  @cleanups.push(0)
+  outer = replace(edit scope.cleanup, id)
+  @compile(body, edit scope)
+  scope.cleanup = outer
+
+  @cleanups[id] = u32(@ops.size)
+  @compile(cleanup, edit scope)
+  @ops.push(:end_cleanup(outer))
 }
 
 // Tickets count from 0, and rounds from 1.

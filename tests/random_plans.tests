@@ -125,6 +125,7 @@ fn unroll(steps: [Step], path: Str, edit rounds: Map<Text, Int>) -> List<Step> {
       :wait_any(goals) => flat.push(:wait_any(goals.map(goal => in_round(goal, round))))
       :advance(_, _) | :release(_) | :take_ticket(_) | :stream(_, _) | :forward(_) =>
         flat.push(step)
+      :block(_, _) => panic("random plans have no blocks")
     }
   }
 
@@ -188,7 +189,7 @@ fn Replay.step(edit self, task: TaskId) {
       @actors[Int(task)].steps.push_front(step)
       @read(task, batches)
     }
-    :repeat(_, _) | :forward(_) => panic("loops were written out")
+    :repeat(_, _) | :forward(_) | :block(_, _) => panic("loops were written out")
   }
 }
 
