@@ -2,7 +2,7 @@
 // A stream loop is written out a batch at a time.
 import eventcount {
   Action, Base, Batches, CounterId, Event, Goal, Options, Outcome, Plan, Report, SequencerId, Step,
-  TaskId, Threshold, at,
+  TaskId, Threshold, at, at_round,
 }
 import random { Rng }
 import ../kernel { Mode }
@@ -105,27 +105,59 @@ fn add_releases(edit rng: Rng, edit script: List<Step>) {
   }
 }
 
+// Puts some runs of steps in blocks, at any depth, and keeps their order. Some bodies get a wait
+// that fails, at once or in a later round.
+fn with_blocks(edit rng: Rng, steps: [Step], is_in_loop: Bool) -> List<Step> {
+  var script = steps.map(step => match step {
+    :repeat(times, body) => Step.repeat(times, with_blocks(edit rng, body, is_in_loop: true))
+    :stream(batches, body) => Step.stream(batches, with_blocks(edit rng, body, is_in_loop: true))
+    else => step
+  })
+
+  for _ in 0..rng.below(4) {
+    start = rng.below(script.size + 1)
+    var end = start + rng.below(script.size - start + 1)
+    var body = copy script[start..end], cleanup = List<Step>()
+    while script.get(end) is some(:advance(_, _) | :forward(_) | :release(_)) and rng.below(5) > 0 {
+      cleanup.push(script[end])
+      end += 1
+    }
+
+    if rng.below(6) == 0 {
+      goal = if is_in_loop { at_round(gate, offset: -rng.below(3)) } else { at(gate, 1) }
+      position = rng.below(body.size + 1)
+      body.insert(position, :wait_all([goal]))
+    }
+
+    script.remove_range(start, end)
+    script.insert(start, :block(body, cleanup))
+  }
+
+  script
+}
+
 // Writes a script out with no repeats, except in its stream loops.
 fn unrolled(script: [Step]) -> List<Step> {
   var rounds = Map<Text, Int>()
-  unroll(script, "", edit rounds)
+  unroll(script, "", round: 0, edit rounds)
 }
 
 // `rounds` counts each loop's passes, by its path in the script.
-fn unroll(steps: [Step], path: Str, edit rounds: Map<Text, Int>) -> List<Step> {
-  round = rounds.get(path) else 0
+fn unroll(steps: [Step], path: Str, round: Int, edit rounds: Map<Text, Int>) -> List<Step> {
   var flat = List<Step>()
   for i, step in steps {
     match step {
       :repeat(times, body) => for _ in 0..times {
         rounds.increment("{path}/{i}")
-        flat.append(unroll(body, "{path}/{i}", edit rounds))
+        inner_round = rounds["{path}/{i}"]
+        flat.append(unroll(body, "{path}/{i}", inner_round, edit rounds))
       }
+      :block(body, cleanup) =>
+        flat.push(:block(unroll(body, "{path}/{i}", round, edit rounds), cleanup))
       :wait_all(goals) => flat.push(:wait_all(goals.map(goal => in_round(goal, round))))
       :wait_any(goals) => flat.push(:wait_any(goals.map(goal => in_round(goal, round))))
       :advance(_, _) | :release(_) | :take_ticket(_) | :stream(_, _) | :forward(_) =>
         flat.push(step)
-      :block(_, _) => panic("random plans have no blocks")
     }
   }
 
@@ -144,12 +176,40 @@ data Reading {
   awaited_batch: Int? = none,
 }
 
+// A block whose body a task is in, and the steps that come after the block.
+data OpenBlock { cleanup: List<Step>, rest: Deque<Step> }
+
 data Actor {
-  steps: Deque<Step>,
+  steps: Deque<Step>,  // Inside a block, these are what's left of its body.
+  blocks: List<OpenBlock> = [],
   reading: Reading = Reading {},
   tickets: [Int; all_sequencers] = [0; all_sequencers],
   last_wait: List<Threshold> = [],
   has_failed: Bool = false,
+}
+
+// Enters and leaves blocks until it comes to a step.
+fn Actor.next_step(edit self) -> Step? {
+  loop {
+    match @steps.pop_front() {
+      some(:block(body, cleanup)) => {
+        rest = replace(edit @steps, Deque.of(body))
+        @blocks.push(OpenBlock { cleanup, rest })
+      }
+      some(step) => return step
+      none => {
+        block = try @blocks.pop()
+        @steps = block.rest
+        for step in reverse block.cleanup { @steps.push_front(step) }
+      }
+    }
+  }
+}
+
+fn Actor.give_up(edit self) {
+  @has_failed = true
+  @steps = Deque.of(@blocks.reversed().flat_map(block => block.cleanup))
+  @blocks.clear()
 }
 
 data Replay {
@@ -166,8 +226,7 @@ fn Replay.expect_next(edit self, task: TaskId, action: Action) {
 }
 
 fn Replay.step(edit self, task: TaskId) {
-  if @actors[Int(task)].has_failed { return @exit(task) }
-  step = @actors[Int(task)].steps.pop_front() else return @exit(task)
+  step = @actors[Int(task)].next_step() else return @exit(task)
   match step {
     :advance(counter, amount) => {
       woken = @model.advance(counter, amount)
@@ -189,7 +248,8 @@ fn Replay.step(edit self, task: TaskId) {
       @actors[Int(task)].steps.push_front(step)
       @read(task, batches)
     }
-    :repeat(_, _) | :forward(_) | :block(_, _) => panic("loops were written out")
+    :repeat(_, _) | :forward(_) => panic("loops were written out")
+    :block(_, _) => panic("entering a block isn't a step")
   }
 }
 
@@ -228,17 +288,24 @@ fn Replay.begin_batch(edit self, task: TaskId) -> ignorable Int? {
 
   actor.reading.has_ticket = false
   actor.reading.rounds.increment("")
-  pass = if items > 0 { unroll(body, "", edit actor.reading.rounds) } else { [] }
+  round = actor.reading.rounds[""]
+  pass = if items > 0 { unroll(body, "", round, edit actor.reading.rounds) } else { [] }
   if items < wanted.size {
     _ = actor.steps.pop_front()
     actor.reading = Reading {}
   }
 
-  for step in reverse pass {
-    actor.steps.push_front(if step is :forward(counter) { :advance(counter, items) } else { step })
-  }
+  for step in reverse forwarding(items, pass) { actor.steps.push_front(step) }
 
   items
+}
+
+fn forwarding(items: Int, steps: [Step]) -> List<Step> {
+  steps.map(step => match step {
+    :forward(counter) => Step.advance(counter, items)
+    :block(body, cleanup) => Step.block(forwarding(items, body), forwarding(items, cleanup))
+    else => step
+  })
 }
 
 // What the schedule should show for a wait that's out of reach: `failure`, or else a clean end.
@@ -246,7 +313,7 @@ fn Replay.settle(edit self, task: TaskId, failure: Action) -> Action {
   counter = @actors[Int(task)].last_wait[0].counter
   is_clean = @model.producers[Int(counter)].size > 0 and not @broken.has(counter)
   if is_clean and @begin_batch(task) is some(items) { return :reached_end(counter, items) }
-  @actors[Int(task)].has_failed = true
+  @actors[Int(task)].give_up()
   for i in 0..counter_count {
     if @model.live_producers(CounterId(i)).has(task) { @broken.add(CounterId(i)) }
   }
@@ -290,7 +357,16 @@ fn total(script: [Step], counter: CounterId) -> Int {
     .sum(step => if step is :advance(target, amount) and target == counter { amount } else { 0 })
 }
 
-fn scripted_total(scripts: [List<Step>], counter: CounterId) -> Int? {
+fn without_blocks(steps: [Step]) -> List<Step> {
+  steps.flat_map(step => match step {
+    :block(body, cleanup) => without_blocks(body) + cleanup
+    :repeat(times, body) => [Step.repeat(times, without_blocks(body))]
+    else => [step]
+  })
+}
+
+fn scripted_total(written: [List<Step>], counter: CounterId) -> Int? {
+  scripts = written.map(script => without_blocks(script))
   streams = scripts.flat_map(script => script.filter(step => step is :stream(_, _)))
   if has_advance(streams, counter) { none } else { scripts.sum(script => total(script, counter)) }
 }
@@ -300,6 +376,7 @@ fn has_advance(steps: [Step], counter: CounterId) -> Bool {
   steps.any(step => match step {
     :advance(target, _) | :forward(target) => target == counter
     :repeat(_, body) | :stream(_, body) => has_advance(body, counter)
+    :block(body, cleanup) => has_advance(body + cleanup, counter)
     else => false
   })
 }
@@ -349,7 +426,7 @@ fn Replay.expect_explained(self, run: Report) {
   expect run.explanation().is_empty() == run.all_finished()
 }
 
-fn random_plan(seed: u64) -> (Plan, List<List<Step>>) {
+fn random_plan(seed: u64, has_blocks: Bool) -> (Plan, List<List<Step>>) {
   var rng = random.new(seed), plan = Plan(), scripts = List<List<Step>>()
   for i in 0..=Int(gate) { _ = plan.add_counter("counter {i}") }
   opening =
@@ -364,6 +441,7 @@ fn random_plan(seed: u64) -> (Plan, List<List<Step>>) {
     if has_streams { give_role(edit rng, edit steps, is_source, shared_size) }
     steps = opening + steps
     if has_releases { add_releases(edit rng, edit steps) }
+    if has_blocks { steps = with_blocks(edit rng, steps, is_in_loop: false) }
     plan.add_task("task {i}", steps)
     scripts.push(steps)
   }
@@ -372,7 +450,7 @@ fn random_plan(seed: u64) -> (Plan, List<List<Step>>) {
 }
 
 test "a run follows its scripts, and explains every task that doesn't finish" (seed: u64) {
-  (plan, scripts) = random_plan(seed)
+  (plan, scripts) = random_plan(seed, has_blocks: each(false, true))
   for steps_per_turn in [1, 2, 7] {
     run = plan.run(Options { steps_per_turn })
     replay = replayed(scripts, run.schedule, steps_per_turn)
@@ -385,7 +463,7 @@ test "a run follows its scripts, and explains every task that doesn't finish" (s
 }
 
 test "a run without a schedule reports all the rest just the same" (seed: u64) {
-  (plan, _) = random_plan(seed)
+  (plan, _) = random_plan(seed, has_blocks: each(false, true))
   for steps_per_turn in [1, 2, 7] {
     kept = plan.run(Options { steps_per_turn })
     quiet = plan.run(Options { steps_per_turn, keeps_schedule: false })
