@@ -32,6 +32,30 @@ fn random_steps(edit rng: Rng, depth: Int, is_in_stream: Bool) -> List<Step> {
   steps
 }
 
+// Puts some runs of steps in blocks, at any depth, and keeps their order. Most cleanups stop short
+// of a step that they can't hold.
+fn with_blocks(edit rng: Rng, steps: [Step]) -> List<Step> {
+  var script = steps.map(step => match step {
+    :repeat(times, body) => Step.repeat(times, with_blocks(edit rng, body))
+    :stream(batches, body) => Step.stream(batches, with_blocks(edit rng, body))
+    else => step
+  })
+
+  for _ in 0..rng.below(3) {
+    start = rng.below(script.size + 1)
+    middle = start + rng.below(script.size - start + 1)
+    var end = middle
+    while script.get(end) is some(step) and (suits_cleanup(step) or rng.below(10) == 0) { end += 1 }
+    block = Step.block(script[start..middle], script[middle..end])
+    script.remove_range(start, end)
+    script.insert(start, block)
+  }
+
+  script
+}
+
+fn suits_cleanup(step: Step) -> Bool { step is :advance(_, _) | :forward(_) | :release(_) }
+
 // A step, with the loops around it.
 data Placed { step: Step, is_in_loop: Bool, reads: CounterId? }
 
@@ -41,6 +65,7 @@ fn flattened(steps: [Step], is_in_loop: Bool = false, reads: CounterId? = none) 
     flat.push(Placed { step, is_in_loop, reads })
     if step is :repeat(_, body) { flat.append(flattened(body, true, reads)) }
     if step is :stream(batches, body) { flat.append(flattened(body, true, batches.counter)) }
+    if step is :block(body, cleanup) { flat.append(flattened(body + cleanup, is_in_loop, reads)) }
   }
 
   flat
@@ -59,6 +84,7 @@ fn is_misplaced(script: [Placed], position: Int) -> Bool {
       or script[position..].any(other => other.output() == counter)
     :stream(_, _) => placed.is_in_loop
     :forward(_) => placed.reads is none
+    :block(_, cleanup) => not cleanup.all(suits_cleanup)
     else => false
   }
 }
@@ -96,8 +122,10 @@ fn empty_plan() -> Plan {
 
 test "a script is refused exactly when it breaks a rule, and the rest run to an end" (seed: u64) {
   var rng = random.new(seed), plan = empty_plan(), accepted = List<Placed>()
+  has_blocks = each(false, true)
   for _ in 0..12 {
-    script = random_steps(edit rng, depth: 0, is_in_stream: false)
+    var script = random_steps(edit rng, depth: 0, is_in_stream: false)
+    if has_blocks { script = with_blocks(edit rng, script) }
     own = flattened(script)
     whole = accepted + own
     if List.filled_by(own.size, i => is_misplaced(own, i)).has(true)

@@ -6,7 +6,7 @@ import eventcount {
 type Few = Int where 0 <= it <= 4
 
 // How a source's script ends. Unless it releases first, a failure breaks the stream.
-type Ending = finishes | releases | fails_early | releases_and_fails
+type Ending = finishes | releases | fails_early | releases_and_fails | fails_and_releases
 
 data Source { times: Few, amount: Few, ending: Ending }
 
@@ -18,8 +18,10 @@ const gate = CounterId(1)
 
 fn Source.script(self) -> List<Step> {
   var script: List<Step> = [:repeat(@times, [:advance(made, @amount)])]
+  doomed = Step.wait_all([at(gate, 1)])
   if @ending is :releases | :releases_and_fails { script.push(:release(made)) }
-  if @ending is :fails_early | :releases_and_fails { script.push(:wait_all([at(gate, 1)])) }
+  if @ending is :fails_early | :releases_and_fails { script.push(doomed) }
+  if @ending is :fails_and_releases { script.push(:block([doomed], [:release(made)])) }
   script
 }
 
@@ -61,7 +63,7 @@ test "each item is in one batch, and a broken stream never passes for a clean on
 ) {
   (run, workers) = crew.run(sources, steps_per_turn: 1 + turn)
   total = sources.sum(source => source.times * source.amount)
-  is_broken = sources.any(source => source.ending is :fails_early)
+  is_broken = sources.any(source => source.ending is :fails_early | :fails_and_releases)
   for worker in workers {
     ends = run.schedule.count(event => event.task == worker and event.action is :reached_end(_, _))
     expect (run.outcomes[worker], ends) == if is_broken { (:failed, 0) } else { (:finished, 1) }
