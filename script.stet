@@ -166,16 +166,11 @@ pub fn Code.add_sequencer(edit self) -> SequencerId {
 
 // The whole script is checked first, so one that's refused leaves nothing behind.
 pub fn Code.add_task(edit self, script: [Step]) -> TaskId fails ScriptError {
-  outline: [Step] = if script.any(step => step is :block(_, _)) {
-    unblocked(script)
+  if script.any(step => step is :block(_, _)) {
+    @check_script(script, outline: unblocked(script))
   } else {
-    script
+    @check_script(script, outline: script)
   }
-
-  var tickets = Tickets { shares: @shares_in(outline) }
-  @check(script, edit tickets, :top)
-  if outline.any(step => step is :release(_)) { check_releases(outline) }
-  if outline.any(step => step is :stream(_, _)) { @check_feeds(outline) }
 
   task = TaskId(@starts.items.size)
   @starts.push(u32(@ops.size))
@@ -183,6 +178,13 @@ pub fn Code.add_task(edit self, script: [Step]) -> TaskId fails ScriptError {
   @compile(script, edit scope)
   @ops.push(:exit)
   task
+}
+
+fn Code.check_script(self, script: [Step], outline: [Step]) fails ScriptError {
+  var tickets = Tickets { shares: @shares_in(outline) }
+  @check(script, edit tickets, :top)
+  if outline.any(step => step is :release(_)) { check_releases(outline) }
+  if outline.any(step => step is :stream(_, _)) { @check_feeds(outline) }
 }
 
 // Writes out each block that's in no loop, as its body followed by its cleanup. That brings the
