@@ -392,7 +392,13 @@ fn Code.compile(edit self, steps: [Step], edit scope: Scope) {
         @supplies[counter].add(scope.task, none)
         @ops.push(:forward(counter, scope.stream else panic("the script was checked")))
       }
-      :block(body, cleanup) => @compile_block(body, cleanup, edit scope)
+      // An `end_cleanup` would keep a `repeat` with nothing to do from being left out.
+      :block(body, []) => @compile(body, edit scope)
+      :block(body, cleanup) => {
+        @compile_block_body(body, edit scope)
+        @compile(cleanup, edit scope)
+        @ops.push(:end_cleanup(scope.cleanup))
+      }
     }
   }
 }
@@ -458,20 +464,15 @@ fn Code.compile_stream(edit self, batches: Batches, body: [Step], edit scope: Sc
   @streams.push(StreamLoop { size: batches.size, start, end: u32(@ops.size), rounds, missing })
 }
 
-fn Code.compile_block(edit self, body: [Step], cleanup: [Step], edit scope: Scope) {
-  // An op that isn't a step would keep a `repeat` with nothing to do from being left out.
-  if cleanup.is_empty() { return @compile(body, edit scope) }
-
-  // The body's waits refer to the cleanup before it's known where that begins.
-  id = CleanupId(@cleanups.size)
+// Compiles the body of a block whose cleanup will come next. Its waits refer to that cleanup before
+// it's known where that begins.
+fn Code.compile_block_body(edit self, body: [Step], edit scope: Scope) {
+  cleanup = CleanupId(@cleanups.size)
   @cleanups.push(0)
-  outer = replace(edit scope.cleanup, id)
+  outer = replace(edit scope.cleanup, cleanup)
   @compile(body, edit scope)
   scope.cleanup = outer
-
-  @cleanups[id] = u32(@ops.size)
-  @compile(cleanup, edit scope)
-  @ops.push(:end_cleanup(outer))
+  @cleanups[cleanup] = u32(@ops.size)
 }
 
 // Tickets count from 0, and rounds from 1.
