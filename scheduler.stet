@@ -170,10 +170,8 @@ fn Scheduler.resume_failed(edit self, code: Code, waiters: [TaskId]) {
 
 // The task's latest step was a wait, which has failed. It goes to its innermost cleanup, or exits.
 fn Scheduler.fail_wait(edit self, code: Code, task: TaskId) {
-  cleanup = @last_wait(code, task).on_failure
-  edit progress = @progress[task]
-  progress.failed_op = progress.next_op - 1
-  progress.next_op = code.cleanups[cleanup]
+  op = @progress[task].next_op - 1
+  @progress[task] = Progress { next_op: code.after_failure(op), failed_op: op }
 }
 
 // The kernel has failed a task's wait. If that was for a batch of a stream that ended cleanly, this

@@ -93,13 +93,7 @@ pub fn BoundGoal.threshold(self, registers: [Count]) -> Threshold? {
 }
 
 // A wait's goals are `Code.goals[first..end]`. A stream loop's wait has one, its batch's last item.
-pub data WaitOp {
-  mode: Mode,
-  first: u32,
-  end: u32,
-  stream: StreamId? = none,
-  on_failure: CleanupId,
-}
+pub data WaitOp { mode: Mode, first: u32, end: u32, stream: StreamId? = none }
 
 pub type CleanupId = index of Code.cleanups
 
@@ -150,6 +144,9 @@ pub type Code {
   pub readonly supplies: SideTable<CounterId, Supply> = SideTable.new(),
   pub readonly sequencers: SideTable<SequencerId, SequencerUse> = SideTable.new(),
   feeds: Feeds = Feeds(),
+  // The innermost cleanup of each wait that's in a block, by its op. As a field of WaitOp, this
+  // would make every op larger, even in a plan with no block.
+  wait_cleanups: Map<u32, CleanupId> = Map(),
 }
 
 pub fn Code.new() -> Code { Code {} }
@@ -162,6 +159,11 @@ pub fn Code.add_counter(edit self) -> CounterId {
 pub fn Code.add_sequencer(edit self) -> SequencerId {
   @sequencers.push(:unused)
   SequencerId(@sequencers.items.size - 1)
+}
+
+// The op that a task goes on from, if the wait at `op` fails.
+pub fn Code.after_failure(self, op: u32) -> u32 {
+  @cleanups[@wait_cleanups.get(op) else no_cleanup]
 }
 
 // The whole script is checked first, so one that's refused leaves nothing behind.
@@ -425,7 +427,12 @@ fn Code.compile_wait(edit self, mode: Mode, goals: [Goal], scope: Scope) -> Wait
     @goals.push(BoundGoal { goal, register })
   }
 
-  WaitOp { mode, first, end: u32(@goals.size), on_failure: scope.cleanup }
+  // A wait in a `repeat` of 0 is left out, and a later one may take its place.
+  if scope.cleanup != no_cleanup and scope.passes > 0 {
+    @wait_cleanups[u32(@ops.size)] = scope.cleanup
+  }
+
+  WaitOp { mode, first, end: u32(@goals.size) }
 }
 
 fn Code.compile_repeat(edit self, times: Count, body: [Step], edit scope: Scope) {

@@ -151,6 +151,14 @@ test "a goal of a failed wait that its own cleanup meets isn't explained" {
   expect run_in_any_turns(plan).shortfalls.map(each => each.counter) == [gate]
 }
 
+test "a block in a loop that never runs has no part in a later wait" {
+  var plan = Plan()
+  doomed = wait_for_gate(edit plan)
+  x = plan.add_counter("x")
+  plan.add_task("t", [:repeat(0, [:block([doomed], [:advance(x, 1)])]), doomed, :advance(x, 2)])
+  expect run_in_any_turns(plan).schedule_text() == "t fails to get gate >= 1\nt exits"
+}
+
 test "a loop of empty blocks takes no time" {
   var plan = Plan()
   plan.add_task("a", [:repeat(Int.max_value(), [:block([:block([], [])], [])])])
