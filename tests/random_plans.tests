@@ -14,6 +14,9 @@ const sequencer_count = 2
 // No task advances this one, so a wait for it fails.
 const gate = CounterId(counter_count)
 
+// Only cleanups advance this one, so that any block can have something to do.
+const tidied = CounterId(counter_count + 1)
+
 // After the plain sequencers, each counter has one that may share it out.
 const all_sequencers = sequencer_count + counter_count
 
@@ -115,14 +118,19 @@ fn with_blocks(edit rng: Rng, steps: [Step], is_in_loop: Bool) -> List<Step> {
   })
 
   for _ in 0..rng.below(4) {
-    start = rng.below(script.size + 1)
-    var end = start + rng.below(script.size - start + 1)
+    var end = rng.below(script.size + 1)
+    if rng.below(2) == 0 {
+      end = script.find_where(step => step is :release(_)) else script.size
+    }
+
+    start = rng.below(end + 1)
     var body = copy script[start..end], cleanup = List<Step>()
     while script.get(end) is some(:advance(_, _) | :forward(_) | :release(_)) and rng.below(5) > 0 {
       cleanup.push(script[end])
       end += 1
     }
 
+    if rng.below(2) == 0 { cleanup.push(:advance(tidied, 1)) }
     if rng.below(6) == 0 {
       goal = if is_in_loop { at_round(gate, offset: -rng.below(3)) } else { at(gate, 1) }
       position = rng.below(body.size + 1)
@@ -385,7 +393,7 @@ fn replayed(scripts: [List<Step>], schedule: [Event], steps_per_turn: Int) -> Re
   tasks = List.filled_by(scripts.size, i => TaskId(i))
   actors = scripts.map(steps => Actor { steps: Deque.of(unrolled(steps)) })
   var replay = Replay { events: Deque.of(schedule), actors, ready: Deque.of(tasks) }
-  for i in 0..=Int(gate) {
+  for i in 0..=Int(tidied) {
     replay.model.add_counter(tasks.filter(task => has_advance(scripts[Int(task)], CounterId(i))))
   }
 
@@ -428,7 +436,7 @@ fn Replay.expect_explained(self, run: Report) {
 
 fn random_plan(seed: u64, has_blocks: Bool) -> (Plan, List<List<Step>>) {
   var rng = random.new(seed), plan = Plan(), scripts = List<List<Step>>()
-  for i in 0..=Int(gate) { _ = plan.add_counter("counter {i}") }
+  for i in 0..=Int(tidied) { _ = plan.add_counter("counter {i}") }
   opening =
     List.filled_by(sequencer_count, i => Step.take_ticket(plan.add_sequencer("sequencer {i}")))
   for i in 0..counter_count { _ = plan.add_sequencer("sharer {i}") }
