@@ -167,6 +167,33 @@ fn chain_of_streams() -> Bool {
   false
 }
 
+// Every holder fails during its turn, and its cleanup passes the turn on.
+fn failing_ticket_lock() -> Bool {
+  var plan = Plan()
+  door = plan.add_sequencer("door")
+  left = plan.add_counter("left")
+  turn = Step.block([:wait_all([at(plan.add_counter("gate"), 1)])], [:advance(left, 1)])
+  visit: List<Step> = [:take_ticket(door), :wait_all([at_ticket(left, door)]), turn]
+  for _ in 0..size { plan.add_task("visitor", visit) }
+  run = plan.run()
+  run.values[left] == size and run.outcomes.items.all(outcome => outcome == :failed)
+}
+
+// One script has all the blocks, in nests of a thousand, and fails at the bottom of the last nest.
+fn nested_blocks() -> Bool {
+  var plan = Plan(), script = List<Step>()
+  cleaned = plan.add_counter("cleaned")
+  for later_nests in reverse 0..size / 1000 {
+    var nest = Step.wait_all([at(plan.add_counter("gate"), 1 - later_nests)])
+    for _ in 0..1000 { nest = :block([nest], [:advance(cleaned, 1)]) }
+    script.push(nest)
+  }
+
+  task = plan.add_task("nester", script)
+  run = plan.run()
+  run.values[cleaned] == size and run.outcomes[task] == :failed
+}
+
 fn timed<E>(name: Str, is_right: fn() -> Bool fails E) fails E {
   start = Clock.monotonic()
   if not is_right() { panic("{name} gave a wrong answer") }
@@ -186,4 +213,6 @@ fn main() {
   timed("stream pipeline", stream_pipeline)
   timed("shared stream", shared_stream)
   timed("chain of streams", chain_of_streams)
+  timed("failing ticket lock", failing_ticket_lock)
+  timed("nested blocks", nested_blocks)
 }

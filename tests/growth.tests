@@ -132,6 +132,21 @@ test "no step gets slow to add or run as its script grows" (verse: [Piece; 2]) {
   })
 }
 
+test "blocks don't get slow to add or to leave as they're nested deeper" {
+  expect_modest_growth(size => {
+    var plan = Plan(), nest = Step.wait_all([at(plan.add_counter("gate"), 1)])
+    for _ in 0..size {
+      counter = plan.add_counter("cleaned")
+      nest = :block([nest], [:advance(counter, 1), :release(counter)])
+    }
+
+    steps_of(() => {
+      plan.add_task("nester", [nest])
+      expect plan.run().values.items.sum() == size
+    })
+  })
+}
+
 test "a long pipeline of streams can be added in any order, as one task or as many" {
   order = each(Order.all)
   is_one_task = each(true, false)
