@@ -31,10 +31,11 @@ stored stopped at 49, because its producers have all exited: store (failed)
 | `:advance(counter, amount)` | Raises a counter. A task that has this step is one of the counter's *producers* until it releases the counter or exits. |
 | `:release(counter)` | Gives up a counter and carries on. Once every producer has released it or exited, a counter *closes*, and waits beyond its final value fail. |
 | `:take_ticket(sequencer)` | Takes the next ticket, counting from 0. |
-| `:wait_all(goals)`, `:wait_any(goals)` | Waits for all of the goals, or for one. If closed counters leave that impossible, the wait fails and the task exits. |
+| `:wait_all(goals)`, `:wait_any(goals)` | Waits for all of the goals, or for one. If closed counters leave that impossible, the wait fails, and the task runs the cleanups of any blocks that it's in and exits. |
 | `:repeat(times, steps)` | Loops. Its *round* counts from 1, and an inner loop's carries on when the outer one goes around. |
 | `:stream(batches, steps)` | Runs its body on each batch of a counter's items, until they end. See [Streams](#streams). |
 | `:forward(counter)` | Anywhere in a stream loop's body, advances a counter by the number of items in the current batch. |
+| `:block(body, cleanup)` | Runs its body and then its cleanup, even if a wait in the body fails. See [Blocks](#blocks). |
 
 A goal is `at(counter, count)`, `at_round(counter)` or `at_ticket(counter, sequencer)`. The last two also take an `offset` and a `scale`.
 
@@ -81,6 +82,33 @@ An explanation doesn't say what the scripts add up to for a counter that a strea
 | Would have a stream feed itself, directly or through the plan's other stream loops | `feeds_itself` |
 | Would have one sequencer share out a stream, and also serve another counter, another batch size or a plain ticket | `sequencer_misused` |
 
+## Blocks
+A block says what a task does on the way out, either way. Here bob fails during his turn, and still passes it on.
+```stet
+import local/eventcount { Plan, at, at_ticket }
+
+test "cy gets a turn" {
+  var plan = Plan()
+  door = plan.add_sequencer("door")
+  left = plan.add_counter("left")
+  gate = plan.add_counter("gate")
+  for (name, needed) in [("ann", 0), ("bob", 1), ("cy", 0)] {
+    plan.add_task(name, [
+      :take_ticket(door),
+      :wait_all([at_ticket(left, door)]),
+      :block([:wait_all([at(gate, needed)])], [:advance(left, 1)]),
+    ])
+  }
+
+  expect plan.run().outcomes.items == [:finished, :failed, :finished]
+}
+```
+If a wait fails anywhere in a body, the task skips the rest, runs the cleanup of each block that it's in, innermost first, and exits. Its outcome is still `failed`, and its wait is explained. A task that's stuck in a body doesn't run the cleanup, and nor does one that never came to the block. A release in a cleanup can't make a stream end cleanly once its task has failed.
+
+A body may hold any steps, and a cleanup only advances, forwards and releases. Either may be empty. `add_task` refuses anything else in a cleanup, with `wait_in_cleanup`, `ticket_in_cleanup`, `loop_in_cleanup` or `block_in_cleanup`.
+
+Each step of a cleanup is one step of a turn, but entering or leaving a block isn't. A block isn't a loop, and has no round of its own. For who produces a counter, what the scripts add up to and the other refusals, it counts as its body followed by its cleanup.
+
 ## With a scheduler of your own
 The scripts run on a `Kernel`, which you can also drive yourself. `advance` returns the tasks that it woke, and `release` and `exit` return those whose waits they failed. The module `diagnosis` can be asked at any time.
 ```stet
@@ -112,7 +140,7 @@ Each counter keeps its waiters in a heap, so each threshold takes logarithmic ti
 
 To see whether a stream would feed itself, `add_task` searches the stages before a new loop and those after it, and stops when either side runs out. That's quick for a pipeline in any order, but quadratic if many loops each link two parts that are already long. Adding a bypass around each of 10,000 stages takes about two seconds.
 
-In test/scale.stet, eight stages pass on a million items in about half a second, or 30 ns a step. A million tasks take about a second to build and run, whether they queue for one lock, fail in a chain or wait in one great circle, and so do a million that share a stream or pass one along.
+In test/scale.stet, eight stages pass on a million items in about half a second, or 30 ns a step. A million tasks take about a second to build and run, whether they queue for one lock, fail in a chain or wait in one great circle, and so do a million that share a stream, pass one along or each fail in a block.
 
 ## What's proved
 These are proved of the `Kernel`, whatever calls were made on it before:
@@ -131,12 +159,13 @@ These are proved of the `Kernel`, whatever calls were made on it before:
 
 The other calls are only proved for when they return. Their lookups are checked at run time, so they may panic at an id that's out of range, or past 2^32 tasks, counters or queued thresholds. Nothing can tell that an id which is in range came from another kernel.
 
-Nothing is proved of a run of a `Plan`, including its streams, or of which scripts it refuses, or of finding circular waits. These are only tested, by examples and by comparing random runs with plain versions:
+Nothing is proved of a run of a `Plan`, including its streams and blocks, or of which scripts it refuses, or of finding circular waits. These are only tested, by examples and by comparing random runs with plain versions:
 - The order of the list that an advance returns, the order of `awaited`, and which reason a refusal gives.
-- A schedule follows its scripts, with the right producers and goals, and a failed wait ends its task.
+- A schedule follows its scripts, with the right producers and goals, and after a failed wait its task runs nothing but cleanups, and exits.
+- A task that has exited ran a block's cleanup exactly once for each time that it entered the block.
 - Each item of a stream is in exactly one batch of a task that reads alone, or of the tasks that share it.
 - A broken stream never passes for one that ended cleanly.
-- A script is refused for its releases and streams just when the table above says, and every run ends.
+- A script is refused for its releases, streams and blocks just when this page says, and every run ends.
 - A run without a schedule has the same report in every other way.
 - Each task that fails or is stuck gets the right explanation.
 - The circular waits are the same as those found by trying every set of tasks, and each cycle is made of real waits, with their counts.
