@@ -143,25 +143,29 @@ To see whether a stream would feed itself, `add_task` searches the stages before
 In test/scale.stet, eight stages pass on a million items in about half a second, or 30 ns a step. A million tasks take about a second to build and run, whether they queue for one lock, fail in a chain or wait in one great circle, and so do a million that share a stream, pass one along or each fail in a block.
 
 ## What's proved
-These are proved of the `Kernel`, whatever calls were made on it before:
+The proofs are about the `Kernel`, and hold whatever calls were made on it before. Of a `Plan`, it's only proved that a refused script changes nothing.
+
+A wait is *ruled out* if closed counters make it impossible to meet. These are proved:
 - An advance wakes exactly the waiting tasks whose conditions it completes, once each. It changes no other task's status or wait, and no other counter.
 - A counter is closed exactly when all of its producers have released it or exited, and its producers are just the tasks that were named for it.
-- An exit or a release fails exactly the blocked waits that closed counters now rule out, once each. A threshold that was met stays met, so it never fails a wait. Every other task keeps its status and its wait.
-- A new wait is met at once exactly when its counters have already reached what it asks for, even if they're closed. It fails at once exactly when closed counters rule it out.
-- No task is ever left waiting for what has already happened, or for what closed counters rule out. `awaited` has just the thresholds of its wait that are still undecided.
-- No counter ever falls, and one that's closed stays closed, at the same value.
+- No counter ever falls, and one that's closed stays closed, at the same value. So a threshold that was met stays met.
+- An exit or a release fails exactly the waits that are now ruled out, once each. Every other task keeps its status and its wait.
+- A new wait is met at once exactly when its counters have already reached what it asks for, even if they're closed. It fails at once exactly when it's ruled out.
+- No task is ever left in a wait that's met or ruled out. `awaited` lists just the thresholds of its wait that are unmet and whose counters are still open.
 - A sequencer's tickets are consecutive from 0 and never repeat, whatever other calls come between them.
-- A release is accepted exactly when its task is a running producer that hasn't released the counter. It changes no other counter, and no call takes it back. `add_producer` refuses that task from then on.
-- An advance is accepted exactly when a release would be, and the new value fits in an Int. A refused call changes nothing. Nor does a script that a `Plan` refuses.
-- Each counter's queue gives up its lowest count first, and among equal counts the earliest to arrive. It loses no threshold and invents none.
-- `diagnosis.stall` is none exactly when one of the counter's producers is running and hasn't released it. Otherwise it says truly that there are none, that they've all exited, which released it while the rest exited, or which are waiting and haven't released it.
+- A task may advance or release a counter exactly when it's running, is one of that counter's producers, and hasn't released it. An advance's new value also has to fit in an Int.
+- A release changes no other counter, and can't be taken back, even by `add_producer`.
+- A refused call changes nothing.
+- `diagnosis.stall` is none exactly when one of the counter's producers is running and hasn't released it. Otherwise the reason that it gives is true, and names the right tasks.
 - `advance`, `release` and `exit` always end and never panic, given one of the kernel's own tasks and enough memory.
 
-The other calls are only proved for when they return. Their lookups are checked at run time, so they may panic at an id that's out of range, or past 2^32 tasks, counters or queued thresholds. Nothing can tell that an id which is in range came from another kernel.
+The other calls are only proved for when they return. They may panic at an id that's out of range, or past 2^32 tasks, counters or queued thresholds. No call can tell that an id which is in range came from another kernel.
 
-Nothing is proved of a run of a `Plan`, including its streams and blocks, or of which scripts it refuses, or of finding circular waits. These are only tested, by examples and by comparing random runs with plain versions:
-- The order of the list that an advance returns, the order of `awaited`, and which reason a refusal gives.
-- A schedule follows its scripts, with the right producers and goals, and after a failed wait its task runs nothing but cleanups, and exits.
+Running a `Plan`, choosing which scripts to refuse and finding circular waits aren't proved. These are only tested, by examples and by comparing random runs with plain versions:
+- The order in which an advance lists the tasks that it woke. It's proved only of the queue underneath, which gives up its lowest count first, and among equal counts the earliest to arrive.
+- The order of `awaited`, and which reason a refusal gives.
+- A schedule follows its scripts, with the right producers, goals and tickets.
+- After a failed wait, a task runs nothing but cleanups, and exits.
 - A task that has exited ran a block's cleanup exactly once for each time that it entered the block.
 - Each item of a stream is in exactly one batch of a task that reads alone, or of the tasks that share it.
 - A broken stream never passes for one that ended cleanly.
