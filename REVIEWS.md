@@ -51,3 +51,40 @@ All of it went through a separate program that imports the package.
 - Fifteen shapes of plan at 40,000 to 80,000 wide or long, such as fans, trees, shuffled pipelines, wide waits and mass releases. All but two took under a second to build and to run: the bypasses above, and the same stages shuffled, which took 9 s.
 - Blocks and repeats nested 200,000 deep. A million deep panics, as NOTES.md says.
 - The four examples in README.md.
+
+## 2027-01-08, a second review, of 3fb07e8
+One new bug was found, which is about speed. No new wrong answer was.
+
+### Bug: a pipeline of five wide stages takes minutes to add, if they're out of order
+Each stage has 250 workers, and each worker sends an item to every worker of the next stage. The middle stage is added last.
+```stet
+var plan = Plan()
+inbox = List.filled_by(6, _ => List.filled_by(250, _ => plan.add_counter("inbox")))
+plan.add_task("source", inbox[0].map(c => Step.advance(c, 1)))
+for stage in [0, 1, 3, 4, 2] {
+  outputs = inbox[stage + 1].map(c => Step.advance(c, 1))
+  for own in inbox[stage] { plan.add_task("worker", [:stream(batches(own, 250), outputs)]) }
+}
+Console.print("{plan.run().values[inbox[5][0]]}")
+```
+**The right answer.** It prints 250 within a second or so. There are only 1,251 tasks, and README.md says that `add_task` is "quick for a pipeline in any order". It makes an exception for linking "two parts that are already long", like the bypasses above, but here each part has just two stages.
+
+**What it did.** It printed 250 after 109 s. Half the width took 7 s, so doubling the width costs about 15 times as much. With the workers added in a shuffled order, it took 38 s. With the stages in order, or in reverse, adding them took 0.13 s. The run itself took about 0.05 s in every order.
+
+### The first review's bug is still there, and doesn't need an empty stream
+`source` advances `made` by 1. `ann` and `bob` share `made` in batches of 1, and each body takes a ticket from `door`. After the loop, each waits for `at_ticket(left, door)`, and advances `work` and `left`. Only ann gets a batch and a ticket, but the schedule has `bob already has left >= 0`, `left` reaches 2, and the explanation is empty. So it can happen to any worker of a shared stream who gets no batch.
+
+### For the owner to decide
+README.md or NOTES.md names each of these, so none counts as a bug.
+- **A shared log is slow to add, too.** If many monitors read one counter, each with an output of its own, and each stage of a long pipeline then forwards to that counter, adding 10,000 of each took 9 s, and 40,000 took 149 s. The run took 0.08 s.
+- **After a shared stream loop, the last ticket may be one that had no batch.** Two workers share 7 items in batches of 4, and write them in order by waiting for `written` >= ticket × 4. If each repeats that wait after its loop, ann needs 8, by a ticket that's past the end, and is left in a circular wait by herself. Should that script be refused?
+- **A step that can never run can break a stream.** A task fails, and its only advance of `made` is in a `repeat` of 0. The real source makes all 7 items and finishes, but a reader in batches of 5 fails, and loses the last two.
+
+### What was tried, and was right
+The first review's random runs were of plans, so this one looked most at kernels driven by hand, and at memory. All of it went through separate programs that import the package.
+- 6,000 random kernels of up to about 350 tasks, with two million calls, against a new model in Python. The calls included late producers, releases, ending waiting tasks, and wrecking a copy. Verdicts, the order of wakes and of `awaited`, and each refusal's reason and words all agreed.
+- `stall` and `circular_waits` at 54,000 points in those runs, with other tasks still running. The groups agreed, and each of 24,000 cycles was made of real waits.
+- Eleven more shapes of plan at a million tasks or steps, with their schedules and explanations put in words. They included barriers, dining philosophers, random tangles, a cleanup of a million releases, and a broken stream with a million readers. None took over about 5 s, or 1.4 GB.
+- A hundred million items through a shared stream with blocks and no schedule, which stayed within 13 MB.
+- A negative amount or repeat, and a batch or a turn of 0, which all stop at the caller's own line. An overflow in a cleanup, catching each failure from outside, and odd names.
+- The demo, and test/scale.stet, whose times were within about twice README.md's.
