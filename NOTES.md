@@ -17,6 +17,7 @@ There are none.
 11. Every run ends.
 12. A task that has exited ran a block's cleanup exactly once for each time that it entered the block.
 13. After a failed wait, a task runs nothing but cleanups.
+14. A goal only ever uses a ticket that its own task took.
 
 ## Other rules
 The owner has accepted these six:
@@ -44,7 +45,7 @@ Releases and streams:
 - A batch's last item is a count like any other, so if it doesn't fit in an Int, the run fails with an `Overflow`, even if the stream would have ended before it.
 - Inside a `repeat` in a stream loop's body, the round is that `repeat`'s.
 - Each stream loop without a sequencer starts at the first batch, even if its task has read that counter before.
-- After a shared stream loop, a goal can still use the last ticket that the task took in it.
+- After a shared stream loop, a goal can still use the last ticket that shared out the stream, even if that ticket had no batch.
 
 Blocks:
 - A task has failed from the moment that its wait does. So by rule 10, a release in a cleanup that it then runs closes the counter as usual, but leaves the stream broken.

@@ -37,7 +37,7 @@ stored stopped at 49, because its producers have all exited: store (failed)
 | `:forward(counter)` | Anywhere in a stream loop's body, advances a counter by the number of items in the current batch. |
 | `:block(body, cleanup)` | Runs its body and then its cleanup, even if a wait in the body fails. See [Blocks](#blocks). |
 
-A goal is `at(counter, count)`, `at_round(counter)` or `at_ticket(counter, sequencer)`. The last two also take an `offset` and a `scale`.
+A goal is `at(counter, count)`, `at_round(counter)` or `at_ticket(counter, sequencer)`. The last two also take an `offset` and a `scale`. `at_ticket` means the latest ticket that the task took, so a script is refused unless it's sure to have one by then.
 
 | To say | Write |
 |-|-|
@@ -79,6 +79,7 @@ An explanation doesn't say what the scripts add up to for a counter that a strea
 | Releases a counter inside a loop, or twice | `release_in_loop`, `released_twice` |
 | Releases a counter with no earlier step that advances it, or with a later one | `release_before_advance`, `advance_after_release` |
 | Has a stream loop inside any loop, or a forward outside a stream loop | `stream_in_loop`, `forward_outside_stream` |
+| Has a goal after a stream loop, whose ticket is only taken in that loop's body, which may never run | `ticket_not_taken` |
 | Would have a stream feed itself, directly or through the plan's other stream loops | `feeds_itself` |
 | Would have one sequencer share out a stream, and also serve another counter, another batch size or a plain ticket | `sequencer_misused` |
 
@@ -165,11 +166,12 @@ Running a `Plan`, choosing which scripts to refuse and finding circular waits ar
 - The order in which an advance lists the tasks that it woke. It's proved only of the queue underneath, which gives up its lowest count first, and among equal counts the earliest to arrive.
 - The order of `awaited`, and which reason a refusal gives.
 - A schedule follows its scripts, with the right producers, goals and tickets.
+- A goal only ever uses a ticket that its own task took.
 - After a failed wait, a task runs nothing but cleanups, and exits.
 - A task that has exited ran a block's cleanup exactly once for each time that it entered the block.
 - Each item of a stream is in exactly one batch of a task that reads alone, or of the tasks that share it.
 - A broken stream never passes for one that ended cleanly.
-- A script is refused for its releases, streams and blocks just when this page says, and every run ends.
+- A script is refused for its tickets, releases, streams and blocks just when this page says, and every run ends.
 - A run without a schedule has the same report in every other way.
 - Each task that fails or is stuck gets the right explanation.
 - The circular waits are the same as those found by trying every set of tasks, and each cycle is made of real waits, with their counts.

@@ -211,8 +211,14 @@ fn add_unblocked(steps: [Step], edit outline: List<Step>) {
 // The outermost loop that a step is in.
 type Nesting = top | in_repeat | in_stream
 
-// The sequencers that a script has taken from so far, and what any of its stream loops share out.
+// The sequencers that a script is sure to have taken from so far, and what any of its stream loops
+// share out.
 type Tickets { taken: Set<SequencerId> = Set(), shares: Map<SequencerId, Batches> }
+
+// Keeps the first `held` sequencers, and forgets those that were only taken from since.
+fn Tickets.forget_after(edit self, held: Size) {
+  for i in reverse held..@taken.size { @taken.swap_remove(@taken.key_at(i)) }
+}
 
 // It fails if a sequencer already has another use in the plan, or in an earlier stream loop.
 fn Code.shares_in(self, script: [Step]) -> Map<SequencerId, Batches> fails ScriptError {
@@ -260,17 +266,17 @@ fn Code.check(self, steps: [Step], edit tickets: Tickets, nesting: Nesting) fail
       :repeat(times, body) => {
         held = tickets.taken.size
         @check(body, edit tickets, if nesting is :top { :in_repeat } else { nesting })
-        if times > 0 { continue }
-
-        // The steps after it can't use the tickets of a loop that never runs. They were added last.
-        edit taken = tickets.taken
-        for i in reverse held..taken.size { taken.swap_remove(taken.key_at(i)) }
+        if times == 0 { tickets.forget_after(held) }
       }
       :stream(batches, body) => {
         @check_counter(batches.counter)
         if nesting is not :top { fail :stream_in_loop(batches.counter) }
         if batches.shared_by is some(sequencer) { tickets.taken.add(sequencer) }
+
+        // A shared loop takes its own ticket even if there's no batch, but the body may never run.
+        held = tickets.taken.size
         @check(body, edit tickets, :in_stream)
+        tickets.forget_after(held)
       }
       :forward(counter) => {
         @check_counter(counter)
