@@ -1,8 +1,8 @@
 // Runs random plans, and follows each schedule on the model, with the scripts' loops written out.
 // A stream loop is written out a batch at a time.
 import eventcount {
-  Action, Base, Batches, CounterId, Event, Goal, Options, Outcome, Plan, Report, SequencerId, Step,
-  TaskId, Threshold, at, at_round,
+  Action, Base, Batches, CounterId, Event, Goal, Options, Outcome, Plan, Report, SequencerId,
+  Shortfall, Step, TaskId, Threshold, at, at_round,
 }
 import random { Rng }
 import ../kernel { Mode }
@@ -194,6 +194,7 @@ data Actor {
   tickets: [Int; all_sequencers] = [0; all_sequencers],
   last_wait: List<Threshold> = [],
   has_failed: Bool = false,
+  broke: Set<CounterId> = Set(),  // The counters that it still produced when it failed.
 }
 
 // Enters and leaves blocks until it comes to a step.
@@ -226,7 +227,6 @@ data Replay {
   ready: Deque<TaskId>,
   model: Model = Model {},
   next_tickets: [Int; all_sequencers] = [0; all_sequencers],
-  broken: Set<CounterId> = Set(),
 }
 
 fn Replay.expect_next(edit self, task: TaskId, action: Action) {
@@ -319,11 +319,12 @@ fn forwarding(items: Int, steps: [Step]) -> List<Step> {
 // What the schedule should show for a wait that's out of reach: `failure`, or else a clean end.
 fn Replay.settle(edit self, task: TaskId, failure: Action) -> Action {
   counter = @actors[Int(task)].last_wait[0].counter
-  is_clean = @model.producers[Int(counter)].size > 0 and not @broken.has(counter)
+  is_clean =
+    @model.producers[Int(counter)].size > 0 and not @actors.any(actor => actor.broke.has(counter))
   if is_clean and @begin_batch(task) is some(items) { return :reached_end(counter, items) }
   @actors[Int(task)].give_up()
   for i in 0..counter_count {
-    if @model.live_producers(CounterId(i)).has(task) { @broken.add(CounterId(i)) }
+    if @model.live_producers(CounterId(i)).has(task) { @actors[Int(task)].broke.add(CounterId(i)) }
   }
 
   failure
@@ -434,6 +435,50 @@ fn Replay.expect_explained(self, run: Report) {
   expect run.explanation().is_empty() == run.all_finished()
 }
 
+// How a closed counter's producer should be shown.
+fn Replay.producer_text(self, task: TaskId, counter: CounterId, run: Report) -> Text {
+  has_released = run.schedule.has(Event { task, action: :released(counter) })
+  fate = match (@actors[Int(task)].broke.has(counter), has_released) {
+    (true, true) => "failed, then released"
+    (true, false) => "failed"
+    (false, true) => "released"
+    (false, false) => "finished"
+  }
+
+  "task {Int(task)} ({fate})"
+}
+
+fn Replay.need_text(self, task: TaskId, count: Int, shortfall: Shortfall) -> Text {
+  need = "  task {Int(task)} ({@outcome(task).name}) needed {count}"
+  if @actors[Int(task)].reading.awaited_batch is not none { return "{need}, or a clean end" }
+  total = shortfall.scripted_total else return need
+  has_producers = @model.producers[Int(shortfall.counter)].size > 0
+  if has_producers and count > total {
+    "{need}, but the scripts only add up to {total}"
+  } else {
+    need
+  }
+}
+
+// Each shortfall has a line for its cause, and then one for each count.
+fn Replay.expect_worded(self, run: Report) {
+  explanation = run.explanation()
+  var lines = Deque.of(explanation.lines().map(line => "{line}"))
+  for shortfall in run.shortfalls {
+    counter = shortfall.counter
+    cause = lines.pop_front() else panic("the explanation ends early")
+    producers = @model.producers[Int(counter)]
+    if producers.size > 0 and @model.live_producers(counter).is_empty() {
+      expect cause.cut(':').1
+        == " " + producers.map(task => @producer_text(task, counter, run)).join(", ")
+    }
+
+    for each in shortfall.unreached {
+      expect lines.pop_front() == @need_text(each.task, each.count, shortfall)
+    }
+  }
+}
+
 fn random_plan(seed: u64, has_blocks: Bool) -> (Plan, List<List<Step>>) {
   var rng = random.new(seed), plan = Plan(), scripts = List<List<Step>>()
   for i in 0..=Int(tidied) { _ = plan.add_counter("counter {i}") }
@@ -467,6 +512,14 @@ test "a run follows its scripts, and explains every task that doesn't finish" (s
     for shortfall in run.shortfalls {
       expect shortfall.scripted_total == scripted_total(scripts, shortfall.counter)
     }
+  }
+}
+
+test "an explanation shows who broke each counter, and who only needed a clean end" (seed: u64) {
+  (plan, scripts) = random_plan(seed, has_blocks: each(false, true))
+  for steps_per_turn in [1, 2, 7] {
+    run = plan.run(Options { steps_per_turn })
+    replayed(scripts, run.schedule, steps_per_turn).expect_worded(run)
   }
 }
 
