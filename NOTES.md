@@ -18,6 +18,7 @@ There are none.
 12. A task that has exited ran a block's cleanup exactly once for each time that it entered the block.
 13. After a failed wait, a task runs nothing but cleanups.
 14. A goal only ever uses a ticket that its own task took.
+15. When a task fails on a broken stream, the explanation shows each producer that broke it as failed.
 
 ## Other rules
 The owner has accepted these six:
@@ -40,7 +41,7 @@ Waits and plans:
 Releases and streams:
 - A release and a forward are one step each. Leaving a stream loop isn't a step.
 - `Kernel.producers` and `is_producer` still include a task that has released the counter, as they do one that has exited.
-- An explanation calls a producer "released" even if it failed, before the release or after it.
+- A counter that's still open is only explained by its stuck producers, even if another has already failed.
 - In the schedule, a task's coming to a clean end stands in place of the failure of its wait.
 - A batch's last item is a count like any other, so if it doesn't fit in an Int, the run fails with an `Overflow`, even if the stream would have ended before it.
 - Inside a `repeat` in a stream loop's body, the round is that `repeat`'s.

@@ -70,7 +70,9 @@ Batch k, counting from 0, is the items from k × size + 1 to (k + 1) × size. Wi
 
 A stream *ends cleanly* if its counter closes, it has producers, and none of them failed before releasing it. A task then runs the body on the items that are left for it, if there are any, and goes on with its script. The schedule says so, as in `bob reaches the end of made, with 3 items left`. Any other closed stream is *broken*. Its full batches are still handled, but the wait for any other batch fails its task.
 
-An explanation doesn't say what the scripts add up to for a counter that a stream loop's body advances, and that shortfall's `scripted_total` is none.
+An explanation shows a producer that failed before it released a counter as `(failed, then released)`, and the shortfall lists it in `failed_then_released`. One that released first is `(released)`, whatever it did later. A task that failed or is stuck at the wait for a batch is shown as, say, `needed 10, or a clean end`, and its `Unreached` has `is_batch`.
+
+An explanation doesn't say what the scripts add up to on that line, or for a counter that a stream loop's body advances. Such a counter's `scripted_total` is none.
 
 `add_task` refuses these scripts, where a forward counts as an advance:
 
@@ -173,8 +175,8 @@ Running a `Plan`, choosing which scripts to refuse and finding circular waits ar
 - A broken stream never passes for one that ended cleanly.
 - A script is refused for its tickets, releases, streams and blocks just when this page says, and every run ends.
 - A run without a schedule has the same report in every other way.
-- Each task that fails or is stuck gets the right explanation.
+- Each task that fails or is stuck gets the right explanation, which shows each producer that broke its stream as failed.
 - The circular waits are the same as those found by trying every set of tasks, and each cycle is made of real waits, with their counts.
-- The words of a schedule and of an explanation, and the task and the counter that an error names. These have only examples.
+- The words of a schedule and of an explanation, and the task and the counter that an error names. These have only examples, apart from how producers and needed counts are shown.
 - An advance doesn't search the waiters that it leaves alone, even when there are a million.
 - The rest of what's said above about speed and memory.

@@ -29,9 +29,13 @@ pub data Shortfall {
   // count. It's none if a stream loop's body advances the counter.
   scripted_total: Count?,
   unreached: List<Unreached>,
+
+  // The producers that had already failed when they released the counter, in a cleanup.
+  failed_then_released: List<TaskId> = [],
 }
 
-pub data Unreached { task: TaskId, count: Int }
+// With `is_batch`, this was a stream loop's wait for a batch, so a clean end would have done too.
+pub data Unreached { task: TaskId, count: Int, is_batch: Bool = false }
 
 pub data Names {
   tasks: SideTable<TaskId, Text> = SideTable.new(),
@@ -98,11 +102,13 @@ pub fn Report.explanation(self) -> Text {
 fn Report.shortfall_lines(self, shortfall: Shortfall) -> List<Text> {
   counter = shortfall.counter
   var lines: List<Text> = [
-    "{@names.counters[counter]} stopped at {@values[counter]}, because {@cause_text(shortfall.cause)}",
+    "{@names.counters[counter]} stopped at {@values[counter]}, because {@cause_text(shortfall)}",
   ]
   for wanted in shortfall.unreached {
     var line = "  {@task_with_outcome(wanted.task)} needed {wanted.count}"
-    if shortfall.scripted_total is some(total)
+    if wanted.is_batch {
+      line.add(", or a clean end")
+    } else if shortfall.scripted_total is some(total)
         and wanted.count > total
         and shortfall.cause is not :no_producer {
       line.add(", but the scripts only add up to {total}")
@@ -114,20 +120,24 @@ fn Report.shortfall_lines(self, shortfall: Shortfall) -> List<Text> {
   lines
 }
 
-fn Report.cause_text(self, cause: Stall) -> Text {
-  match cause {
+fn Report.cause_text(self, shortfall: Shortfall) -> Text {
+  match shortfall.cause {
     :no_producer => "no task advances it"
     :producers_exited(tasks) =>
       "its producers have all exited: {tasks.map(task => @task_with_outcome(task)).join(", ")}"
-    :producers_done(former) =>
-      "its producers are done with it: {former.map(each => @former_producer_text(each)).join(", ")}"
+    :producers_done(former) => {
+      late = Set.of(shortfall.failed_then_released)
+      texts = former.map(each => @former_producer_text(each, failed_first: late.has(each.task)))
+      "its producers are done with it: {texts.join(", ")}"
+    }
     :producers_waiting(tasks) => "its remaining producers are stuck: {@task_list(tasks)}"
   }
 }
 
-fn Report.former_producer_text(self, producer: FormerProducer) -> Text {
-  if producer.has_released { return "{@names.tasks[producer.task]} (released)" }
-  @task_with_outcome(producer.task)
+fn Report.former_producer_text(self, producer: FormerProducer, failed_first: Bool) -> Text {
+  if not producer.has_released { return @task_with_outcome(producer.task) }
+  name = @names.tasks[producer.task]
+  if failed_first { "{name} (failed, then released)" } else { "{name} (released)" }
 }
 
 fn Report.circular_wait_lines(self, circle: CircularWait) -> List<Text> {

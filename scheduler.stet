@@ -37,8 +37,10 @@ type Scheduler {
   ready: Deque<TaskId>,
   schedule: List<Event> = [],
   // Whether each closed stream ended cleanly, so that its readers needn't each ask all its
-  // producers. A release by a task that has failed settles it sooner.
+  // producers.
   is_clean: Map<CounterId, Bool> = Map(),
+  // The releases that cleanups made for tasks that had already failed.
+  late_releases: Set<(TaskId, CounterId)> = Set(),
   // The latest wait's, which are kept here to reuse their memory.
   thresholds: List<Threshold> = [],
 }
@@ -147,8 +149,7 @@ fn Scheduler.release(edit self, code: Code, task: TaskId, counter: CounterId) {
     panic("a script releases a counter once, and only if it advances it")
   }
 
-  // This is a cleanup's release, and the task failed before it.
-  if @progress[task].has_failed() { @is_clean[counter] = false }
+  if @progress[task].has_failed() { @late_releases.add((task, counter)) }
   @record(task, :released(counter))
   @resume_failed(code, failed)
 }
@@ -195,13 +196,17 @@ fn Scheduler.come_to_clean_end(edit self, code: Code, task: TaskId) -> Bool {
 
 // The counter has closed, so the answer can't change: each producer has released it or exited.
 fn Scheduler.has_ended_cleanly(edit self, counter: CounterId) -> Bool {
-  @is_clean.get_or_insert_by(counter, () => {
-    producers = @kernel.producers(counter)
-    producers.size > 0
-      and producers.all(
-        task => @kernel.has_released(task, counter) or not @progress[task].has_failed()
-      )
-  })
+  if @is_clean.get(counter) is some(known) { return known }
+  producers = @kernel.producers(counter)
+  is_clean =
+    producers.size > 0 and not producers.any(task => @failed_before_releasing(task, counter))
+  @is_clean[counter] = is_clean
+  is_clean
+}
+
+fn Scheduler.failed_before_releasing(self, task: TaskId, counter: CounterId) -> Bool {
+  @progress[task].has_failed()
+    and (not @kernel.has_released(task, counter) or @late_releases.has((task, counter)))
 }
 
 // The wait that a task is in, or that has failed.
@@ -238,14 +243,22 @@ fn Scheduler.shortfalls(self, code: Code) -> List<Shortfall> {
   for i in 0..@kernel.task_count() {
     task = TaskId(i)
     for threshold in @unmet_thresholds(code, task) {
+      is_batch = @last_wait(code, task).stream is not none
       by_counter.get_or_insert(threshold.counter, [])
-        .push(Unreached { task, count: threshold.count })
+        .push(Unreached { task, count: threshold.count, is_batch })
     }
   }
 
   var shortfalls = by_counter.map((counter, unreached) => {
     cause = diagnosis.stall(@kernel, counter) else panic("no task is running after a run")
-    Shortfall { counter, cause, scripted_total: code.supplies[counter].total, unreached }
+    Shortfall {
+      counter,
+      cause,
+      scripted_total: code.supplies[counter].total,
+      unreached,
+      failed_then_released: @kernel.producers(counter)
+        .filter(task => @late_releases.has((task, counter))),
+    }
   })
 
   shortfalls.sort_by_int(shortfall => Int(shortfall.counter))

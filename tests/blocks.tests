@@ -138,8 +138,8 @@ test "a release after a failed wait leaves the stream broken" {
   expect run.explanation() == """
     gate stopped at 0, because no task advances it
       boss (failed) needed 1
-    jobs stopped at 7, because its producers are done with it: boss (released)
-      worker (failed) needed 10, but the scripts only add up to 7
+    jobs stopped at 7, because its producers are done with it: boss (failed, then released)
+      worker (failed) needed 10, or a clean end
     """
 }
 

@@ -30,7 +30,7 @@ test "a stage handles every item, however full its last batch is" {
 test "a stream with no producer is broken" {
   expect run_in_any_turns(packing(none)).explanation() == """
     made stopped at 0, because no task advances it
-      pack (failed) needed 5
+      pack (failed) needed 5, or a clean end
     """
 }
 
@@ -79,7 +79,7 @@ test "a wait for a batch can be circular" {
   expect run.outcomes.items == [:stuck, :stuck] and run.values.items == [7, 5]
   expect run.explanation() == """
     jobs stopped at 7, because its remaining producers are stuck: boss
-      worker (stuck) needed 10, but the scripts only add up to 7
+      worker (stuck) needed 10, or a clean end
     done stopped at 5, because its remaining producers are stuck: worker
       boss (stuck) needed 7
     circular wait: boss, worker
@@ -109,9 +109,9 @@ test "a broken stream has its full batches handled, and then breaks the next" {
     gate stopped at 0, because no task advances it
       source (failed) needed 1
     raw stopped at 7, because its producers have all exited: source (failed)
-      parse (failed) needed 10, but the scripts only add up to 7
+      parse (failed) needed 10, or a clean end
     parsed stopped at 5, because its producers have all exited: parse (failed)
-      store (failed) needed 6
+      store (failed) needed 6, or a clean end
     """
 }
 
@@ -131,7 +131,7 @@ test "one failed producer breaks a stream, even if another closes it after a ful
     gate stopped at 0, because no task advances it
       bad (failed) needed 1
     made stopped at 10, because its producers are done with it: bad (failed), good (released)
-      reader (failed) needed 15, but the scripts only add up to 11
+      reader (failed) needed 15, or a clean end
     """
 }
 
