@@ -163,6 +163,64 @@ test "a long pipeline of streams can be added in any order, as one task or as ma
   })
 }
 
+// A stream loop, by the numbers of the counters that it reads and advances.
+data Stage { input: Int, outputs: List<Int> }
+
+// Adds the counters in one order, and returns the steps that it then takes to add the stages.
+fn steps_to_add(stages: [Stage], counter_order: Order) -> Int {
+  var plan = Plan()
+  highest = stages.flat_map(stage => stage.outputs).max() else 0
+  counters = List.filled_by(highest + 1, _ => plan.add_counter("stream"))
+  numbered = counter_order.numbers(counters.size).map(i => counters[i])
+  loops = stages.map(
+    stage => Step.stream(
+      batches(numbered[stage.input], 1),
+      stage.outputs.map(i => Step.forward(numbered[i])),
+    )
+  )
+  steps_of(() => for step in loops { plan.add_task("stage", [step]) })
+}
+
+fn Order.arranged(self, stages: [Stage]) -> List<Stage> {
+  @numbers(stages.size).map(i => stages[i])
+}
+
+// Each of these has a few feeds for each unit of its size.
+type Shape = wide_rows | bypasses | monitored_log | layers
+
+fn Shape.stages(self, size: Int) -> List<Stage> {
+  match self {
+    :wide_rows => {
+      width = size.isqrt() / 2
+      [0, 1, 3, 4, 2].flat_map(row => List.filled_by(width, i => Stage {
+        input: row * width + i,
+        outputs: List.filled_by(width, j => (row + 1) * width + j),
+      }))
+    }
+    :bypasses =>
+      [1, 2].flat_map(hop => List.filled_by(size, i => Stage { input: i, outputs: [i + hop] }))
+    :monitored_log => {
+      log = size + 1
+      List.filled_by(size, i => Stage { input: log, outputs: [log + 1 + i] })
+        + List.filled_by(size, i => Stage { input: i, outputs: [i + 1, log] })
+    }
+    :layers => {
+      var rng = random.new(1)
+      List.filled_by(size, i => Stage {
+        input: i,
+        outputs: List.filled_by(3, _ => (i / 10 + 1) * 10 + rng.below(10)),
+      })
+    }
+  }
+}
+
+test "wide rows, bypasses, a monitored log and layers can each be added in any order" {
+  shape = each(Shape.all)
+  order = each(Order.rising, Order.falling, Order.shuffled)
+  counter_order = each(Order.rising, Order.falling, Order.shuffled)
+  expect_modest_growth(size => steps_to_add(order.arranged(shape.stages(size)), counter_order))
+}
+
 test "a stream can have many producers and many readers" {
   expect_modest_growth(size => {
     var plan = Plan()
