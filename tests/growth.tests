@@ -221,6 +221,42 @@ test "wide rows, bypasses, a monitored log and layers can each be added in any o
   expect_modest_growth(size => steps_to_add(order.arranged(shape.stages(size)), counter_order))
 }
 
+// Where some loops' feeds go, in a row of counters. All go up the row, so none closes a circle.
+type Reach = next | next_but_one | nearby | anywhere | to_middle | from_middle | mirrored | wide
+
+fn Reach.stages(self, size: Int) -> List<Stage> {
+  var rng = random.new(2)
+  middle = size / 2
+  width = size.isqrt()
+  List
+    .filled_by(size, i => Stage {
+      input: if self == :from_middle { middle } else { i },
+      outputs: match self {
+        :next => [i + 1]
+        :next_but_one => [i + 2]
+        :nearby => List.filled_by(2, _ => i + 1 + rng.below(20))
+        :anywhere => [i + 1 + rng.below(size - i)]
+        :to_middle if i < middle => [middle]
+        :from_middle if i > middle => [i]
+        :mirrored if i < middle => [size - i]
+        :wide if middle - width <= i < middle + width => List.filled_by(width, j => i + width + j)
+        else => []
+      },
+    })
+    .filter(stage => stage.outputs.size > 0)
+}
+
+data Layout { bands: [(Reach, Order); 3], is_mixed: Bool, counter_order: Order }
+
+test "no layout of stream loops gets slow to add, in any order" (layout: Layout) {
+  expect_modest_growth(size => {
+    var stages = layout.bands.flat_map(((reach, order)) => order.arranged(reach.stages(size)))
+    if layout.is_mixed { stages = Order.shuffled.arranged(stages) }
+    counter_order = if layout.counter_order == :same { Order.rising } else { layout.counter_order }
+    steps_to_add(stages, counter_order)
+  })
+}
+
 test "a stream can have many producers and many readers" {
   expect_modest_growth(size => {
     var plan = Plan()
