@@ -19,6 +19,7 @@ There are none.
 13. After a failed wait, a task runs nothing but cleanups.
 14. A goal only ever uses a ticket that its own task took.
 15. When a task fails on a broken stream, the explanation shows each producer that broke it as failed.
+16. In whatever order tasks are added, a script that would have a stream feed itself is refused and changes nothing, and no other is refused for that reason.
 
 ## Other rules
 The owner has accepted these six:

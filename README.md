@@ -141,7 +141,7 @@ Each counter keeps its waiters in a heap, so each threshold takes logarithmic ti
 
 `diagnosis` starts afresh at each call, so ask it when work has stalled, and not after every step. `stall` looks at all of a counter's producers, and `circular_waits` at the whole kernel, including the tasks that have exited. That usually takes linear time, and at worst n√n. A hundred thousand circles, all tied to one supervisor, take about four seconds.
 
-To see whether a stream would feed itself, `add_task` searches the stages before a new loop and those after it, and stops when either side runs out. That's quick for a pipeline in any order, but quadratic if many loops each link two parts that are already long. Adding a bypass around each of 10,000 stages takes about two seconds.
+To see whether a stream would feed itself, a plan keeps its counters in an order where each comes before all that it feeds. A stream loop that fits that order needs no search. For any other, `add_task` only searches the counters that lie between its input and its outputs, and mends the order. So stages needn't be sorted first. If a plan's stream loops have m outputs in all, adding them usually takes about m log m steps, and at worst m√m log m. That leaves out scripts that are refused. Their searches aren't kept, so each may take as long as going over the whole plan.
 
 In test/scale.stet, eight stages pass on a million items in about half a second, or 30 ns a step. A million tasks take about a second to build and run, whether they queue for one lock, fail in a chain or wait in one great circle, and so do a million that share a stream, pass one along or each fail in a block.
 

@@ -13,18 +13,31 @@ fn is_fed_by(pairs: [(CounterId, CounterId)], fed: CounterId, source: CounterId)
   reached.has(fed)
 }
 
-test "a circle is found exactly when the output already feeds the input" (seed: u64) {
-  var rng = random.new(seed), feeds = Feeds(), pending = Feeds()
-  var pairs = List<(CounterId, CounterId)>()
-  counters = 1 + rng.below(20)
-  for _ in 0..60 {
-    input = CounterId(rng.below(counters))
-    output = CounterId(rng.below(counters))
-    is_circle = is_fed_by(pairs, input, source: output)
-    expect feeds.would_circle(pending, input, output) == is_circle
-    if is_circle { continue }
+// Each draft has a few loops, and some drafts are dropped, as a refused script's is.
+test "a circle is found exactly when an output already feeds the input" (seed: u64) {
+  var rng = random.new(seed), feeds = Feeds(), accepted = List<(CounterId, CounterId)>()
+  most_counters = 1 + rng.below(20)
+  var counters = 0
+  for _ in 0..30 {
+    for _ in 0..min(1 + rng.below(4), most_counters - counters) {
+      feeds.add_counter()
+      counters += 1
+    }
 
-    pairs.push((input, output))
-    if rng.below(3) == 0 { pending.add(input, output) } else { feeds.add(input, output) }
+    var draft = Draft(), pairs = copy accepted
+    for _ in 0..1 + rng.below(4) {
+      input = CounterId(rng.below(counters))
+      size = rng.below(3)
+      outputs = List.filled_by(size, _ => CounterId(rng.below(counters)))
+      is_circle = outputs.any(output => is_fed_by(pairs, input, source: output))
+      expect draft.add_loop(feeds, input, outputs) == not is_circle
+      if not is_circle { pairs.append(outputs.map(output => (input, output))) }
+      expect pairs.all(((from, to)) => draft.rank(feeds, from) < draft.rank(feeds, to))
+    }
+
+    if rng.below(3) > 0 {
+      feeds.accept(draft)
+      accepted = pairs
+    }
   }
 }

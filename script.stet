@@ -1,6 +1,6 @@
 // What a scripted task can do, and the flat code that scripts are compiled to.
 
-import ./feeds { Feeds }
+import ./feeds { Draft, Feeds }
 import ./kernel { Count, CounterId, Mode, SequencerId, TaskId, Threshold }
 
 pub type Step =
@@ -153,6 +153,7 @@ pub fn Code.new() -> Code { Code {} }
 
 pub fn Code.add_counter(edit self) -> CounterId {
   @supplies.push(Supply {})
+  @feeds.add_counter()
   CounterId(@supplies.items.size - 1)
 }
 
@@ -168,12 +169,13 @@ pub fn Code.after_failure(self, op: u32) -> u32 {
 
 // The whole script is checked first, so one that's refused leaves nothing behind.
 pub fn Code.add_task(edit self, script: [Step]) -> TaskId fails ScriptError {
-  if script.any(step => step is :block(_, _)) {
+  new_feeds = if script.any(step => step is :block(_, _)) {
     @check_script(script, outline: unblocked(script))
   } else {
     @check_script(script, outline: script)
   }
 
+  @feeds.accept(new_feeds)
   task = TaskId(@starts.items.size)
   @starts.push(u32(@ops.size))
   var scope = Scope { task }
@@ -182,11 +184,12 @@ pub fn Code.add_task(edit self, script: [Step]) -> TaskId fails ScriptError {
   task
 }
 
-fn Code.check_script(self, script: [Step], outline: [Step]) fails ScriptError {
+// Returns the feeds that the script would add.
+fn Code.check_script(self, script: [Step], outline: [Step]) -> Draft fails ScriptError {
   var tickets = Tickets { shares: @shares_in(outline) }
   @check(script, edit tickets, :top)
   if outline.any(step => step is :release(_)) { check_releases(outline) }
-  if outline.any(step => step is :stream(_, _)) { @check_feeds(outline) }
+  @check_feeds(outline)
 }
 
 // Writes out each block that's in no loop, as its body followed by its cleanup. That brings the
@@ -323,18 +326,16 @@ fn check_releases(script: [Step]) fails ScriptError {
   }
 }
 
-fn Code.check_feeds(self, script: [Step]) fails ScriptError {
-  var pending = Feeds()
+fn Code.check_feeds(self, script: [Step]) -> Draft fails ScriptError {
+  var draft = Draft()
   for step in script {
     :stream(batches, _) = step else continue
-    for output in step.outputs() {
-      if @feeds.would_circle(pending, batches.counter, output) {
-        fail :feeds_itself(batches.counter)
-      }
-
-      pending.add(batches.counter, output)
+    if not draft.add_loop(@feeds, batches.counter, step.outputs()) {
+      fail :feeds_itself(batches.counter)
     }
   }
+
+  draft
 }
 
 // The counters that a step advances, even in a loop that never runs.
@@ -392,10 +393,7 @@ fn Code.compile(edit self, steps: [Step], edit scope: Scope) {
       :wait_all(goals) => @ops.push(:wait(@compile_wait(:all_of, goals, scope)))
       :wait_any(goals) => @ops.push(:wait(@compile_wait(:any_of, goals, scope)))
       :repeat(times, body) => @compile_repeat(times, body, edit scope)
-      :stream(batches, body) => {
-        for output in step.outputs() { @feeds.add(batches.counter, output) }
-        @compile_stream(batches, body, edit scope)
-      }
+      :stream(batches, body) => @compile_stream(batches, body, edit scope)
       :forward(counter) => {
         @supplies[counter].add(scope.task, none)
         @ops.push(:forward(counter, scope.stream else panic("the script was checked")))
