@@ -143,6 +143,8 @@ Each counter keeps its waiters in a heap, so each threshold takes logarithmic ti
 
 To see whether a stream would feed itself, a plan keeps its counters in an order where each comes before all that it feeds. A stream loop that fits that order needs no search. For any other, `add_task` only searches the counters that lie between its input and its outputs, and mends the order. So stages needn't be sorted first. If a plan's stream loops have m outputs in all, adding them usually takes about m log m steps, and at worst m√m log m. That leaves out scripts that are refused. Their searches aren't kept, so each may take as long as going over the whole plan.
 
+In test/adding.stet, five stages of 250 workers that each send to all of the next, 20,000 stages with bypasses or with a monitored log, and 300 layers of 30 stages are each added in about a tenth of a second or less, in order, in reverse or shuffled. A chain of a million stream loops takes under a second in order or in reverse, and about seven if both its loops and its counters are shuffled.
+
 In test/scale.stet, eight stages pass on a million items in about half a second, or 30 ns a step. A million tasks take about a second to build and run, whether they queue for one lock, fail in a chain or wait in one great circle, and so do a million that share a stream, pass one along or each fail in a block.
 
 ## What's proved
