@@ -66,11 +66,11 @@ test "every item is packed" {
   expect plan.run().all_finished()
 }
 ```
-Batch k, counting from 0, is the items from k × size + 1 to (k + 1) × size. With `batches(counter, size)`, a task takes every batch in order. With `shared_by`, it takes a ticket each round, and that's its k. Each round waits for its batch's last item, and then runs the body, whose goals can use the round and the ticket.
+Batch k, counting from 0, is the items from k × size + 1 to (k + 1) × size. With `batches(counter, size)`, a task takes every batch in order. With `shared_by`, it takes a ticket each round, and that's its k. Each round waits for its batch's last item, and then runs the body, whose goals can use the round and the ticket. After a shared loop, a goal can use the last ticket that the task took from its sequencer, even if that ticket had no batch.
 
 A stream *ends cleanly* if its counter closes, it has producers, and none of them failed before releasing it. A task then runs the body on the items that are left for it, if there are any, and goes on with its script. The schedule says so, as in `bob reaches the end of made, with 3 items left`. Any other closed stream is *broken*. Its full batches are still handled, but the wait for any other batch fails its task.
 
-An explanation shows a producer that failed before it released a counter as `(failed, then released)`, and the shortfall lists it in `failed_then_released`. One that released first is `(released)`, whatever it did later. A task that failed or is stuck at the wait for a batch is shown as, say, `needed 10, or a clean end`, and its `Unreached` has `is_batch`.
+An explanation shows a producer that failed before it released a counter as `(failed, then released)`, and the shortfall lists it in `failed_then_released`. One that released first is `(released)`, whatever it did later. A counter that's still open is explained by its stuck producers alone, even if another has failed. A task that failed or is stuck at the wait for a batch is shown as, say, `needed 10, or a clean end`, and its `Unreached` has `is_batch`.
 
 An explanation doesn't say what the scripts add up to on that line, or for a counter that a stream loop's body advances. Such a counter's `scripted_total` is none.
 
@@ -134,6 +134,8 @@ test "the consumer gets item fifty, but never item sixty" {
   expect diagnosis.circular_waits(kernel) == []
 }
 ```
+A counter's producers are the tasks that you name for it, each until it releases the counter or exits. `producers` and `is_producer` include those that have done either.
+
 Use an id only with the kernel or the plan that gave it out. Ids aren't reused, so a kernel keeps a small record of each task that has exited, of each release, and of each counter that has closed.
 
 ## Speed
