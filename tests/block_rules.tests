@@ -1,17 +1,20 @@
 // Checks what must hold of every block, from the outside and with no model of a run.
 import eventcount { Action, CounterId, Options, Plan, Step, TaskId, at, at_round, batches }
 import random { Rng }
-
-// A source advances this one, and exits. So a wait for it may be met or fail, at once or later.
-const made = CounterId(0)
+import ./helpers { done, doomed, made, usual_plan }
 
 // Every task produces this one, and may be stuck on it.
-const work = CounterId(1)
+const work = done
 
 // A block's body begins by advancing `entered`, and its cleanup advances `cleaned` twice.
 data Tally { task: TaskId, entered: CounterId, cleaned: CounterId }
 
-data Builder { rng: Rng, plan: Plan = Plan(), task: TaskId = TaskId(0), tallies: List<Tally> = [] }
+data Builder {
+  rng: Rng,
+  plan: Plan = usual_plan(),
+  task: TaskId = TaskId(0),
+  tallies: List<Tally> = [],
+}
 
 fn Builder.steps(edit self, depth: Int, is_in_loop: Bool) -> List<Step> {
   size = @rng.below(4)
@@ -34,10 +37,10 @@ fn Builder.block(edit self, depth: Int, is_in_loop: Bool) -> Step {
   :block(body, [:advance(cleaned, 1), :advance(cleaned, 1)])
 }
 
-// The source comes last, and may break its stream by failing.
+// The source comes last. It advances `made` and exits, so a wait for that may be met or fail, at
+// once or later. It may also break its stream by failing.
 fn random_plan(seed: u64) -> (Plan, List<Tally>) {
   var builder = Builder { rng: random.new(seed) }
-  for name in ["made", "work"] { _ = builder.plan.add_counter(name) }
   for i in 0..3 {
     builder.task = TaskId(i)
     script = [builder.block(depth: 0, is_in_loop: false), Step.advance(work, 1)]
@@ -45,10 +48,7 @@ fn random_plan(seed: u64) -> (Plan, List<Tally>) {
   }
 
   var source: List<Step> = [:repeat(builder.rng.below(6), [:advance(made, 1)])]
-  if builder.rng.below(2) == 0 {
-    source.push(:wait_all([at(builder.plan.add_counter("gate"), 1)]))
-  }
-
+  if builder.rng.below(2) == 0 { source.push(doomed()) }
   builder.plan.add_task("source", source)
   (builder.plan, builder.tallies)
 }

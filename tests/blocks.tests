@@ -1,23 +1,14 @@
-import eventcount {
-  CounterId, Options, Plan, Report, ScriptError, Step, at, at_round, at_ticket, batches,
-}
-
-fn run_in_any_turns(plan: Plan) -> Report {
-  plan.run(Options { steps_per_turn: each(1, 2, 3, 7, Int.max_value()) })
-}
-
-// A wait that fails, since no task advances its counter.
-fn wait_for_gate(edit plan: Plan) -> Step { :wait_all([at(plan.add_counter("gate"), 1)]) }
+import eventcount { CounterId, Plan, ScriptError, Step, at, at_round, at_ticket, batches }
+import ./helpers { doomed, expect_refused, gate, gated_plan, run_in_any_turns }
 
 test "a task that fails during its turn still passes the turn on" {
-  var plan = Plan()
-  doomed = wait_for_gate(edit plan)
+  var plan = gated_plan()
   door = plan.add_sequencer("door")
   left = plan.add_counter("left")
   work = plan.add_counter("work")
   for name in ["ann", "bob", "cy"] {
     var body: List<Step> = [:advance(work, 1)]
-    if name == "bob" { body.insert(0, doomed) }
+    if name == "bob" { body.insert(0, doomed()) }
     plan.add_task(name, [
       :take_ticket(door),
       :wait_all([at_ticket(left, door)]),
@@ -35,10 +26,9 @@ test "a task that fails during its turn still passes the turn on" {
 }
 
 test "a failed wait runs each cleanup around it, innermost first, and nothing else" {
-  var plan = Plan()
-  doomed = wait_for_gate(edit plan)
+  var plan = gated_plan()
   [x, a, b] = ["x", "a", "b"].map(name => plan.add_counter(name)) else panic("there are three")
-  inner = Step.block([doomed, :advance(x, 1)], [:advance(a, 1)])
+  inner = Step.block([doomed(), :advance(x, 1)], [:advance(a, 1)])
   t = plan.add_task("t", [
     :block([inner, :advance(x, 1)], [:advance(b, 1), :advance(b, 2)]),
     :advance(x, 1),
@@ -55,11 +45,10 @@ test "a failed wait runs each cleanup around it, innermost first, and nothing el
 }
 
 test "a wait that fails before a block or after it doesn't run its cleanup" {
-  var plan = Plan()
-  doomed = wait_for_gate(edit plan)
+  var plan = gated_plan()
   x = plan.add_counter("x")
   block = Step.block([], [:advance(x, 1)])
-  (script, value) = each(([doomed, block], 0), ([block, doomed], 1))
+  (script, value) = each(([doomed(), block], 0), ([block, doomed()], 1))
   t = plan.add_task("t", script)
   run = run_in_any_turns(plan)
   expect run.outcomes[t] == :failed and run.values[x] == value
@@ -124,12 +113,11 @@ test "a cleanup forwards the batch that its task failed in" {
 }
 
 test "a release after a failed wait leaves the stream broken" {
-  var plan = Plan()
-  doomed = wait_for_gate(edit plan)
+  var plan = gated_plan()
   jobs = plan.add_counter("jobs")
   done = plan.add_counter("done")
   gone = plan.add_counter("gone")
-  plan.add_task("boss", [:block([:advance(jobs, 7), doomed], [:release(jobs)])])
+  plan.add_task("boss", [:block([:advance(jobs, 7), doomed()], [:release(jobs)])])
   plan.add_task("worker", [
     :block([:stream(batches(jobs, 5), [:block([], [:forward(done)])])], [:advance(gone, 1)]),
   ])
@@ -144,18 +132,16 @@ test "a release after a failed wait leaves the stream broken" {
 }
 
 test "a goal of a failed wait that its own cleanup meets isn't explained" {
-  var plan = Plan()
-  gate = plan.add_counter("gate")
+  var plan = gated_plan()
   x = plan.add_counter("x")
   plan.add_task("t", [:block([:wait_all([at(x, 1), at(gate, 1)])], [:advance(x, 1)])])
   expect run_in_any_turns(plan).shortfalls.map(each => each.counter) == [gate]
 }
 
 test "a block in a loop that never runs has no part in a later wait" {
-  var plan = Plan()
-  doomed = wait_for_gate(edit plan)
+  var plan = gated_plan()
   x = plan.add_counter("x")
-  plan.add_task("t", [:repeat(0, [:block([doomed], [:advance(x, 1)])]), doomed, :advance(x, 2)])
+  plan.add_task("t", [:repeat(0, [:block([doomed()], [:advance(x, 1)])]), doomed(), :advance(x, 2)])
   expect run_in_any_turns(plan).schedule_text() == "t fails to get gate >= 1\nt exits"
 }
 
@@ -190,11 +176,7 @@ test "a cleanup only advances, forwards and releases, and a block hides nothing 
     ([:take_ticket(s), :block([:stream(input, [])], [])], :sequencer_misused(s)),
   ]
   plan.add_task("accepted", [:block([advance], [advance, :release(z)])])
-  before = plan.run()
-  for (script, expected) in cases {
-    expect plan.add_task("refused", script) fails error and error == expected
-    expect plan.run() == before
-  }
+  expect_refused(edit plan, cases)
 }
 
 test "a refused cleanup says why in words" {

@@ -1,4 +1,4 @@
-import eventcount { Plan, Step, at, at_round, at_ticket }
+import eventcount { Plan, at, at_round, at_ticket }
 
 test "a short first stage is told apart from the stages that it starves" {
   var plan = Plan()

@@ -5,6 +5,7 @@ import random
 import runtime
 import ../diagnosis
 import ../kernel { CounterId, Kernel, Mode, TaskId, Threshold }
+import ./helpers { doomed, gated_plan }
 
 const small = 250
 const large = 4000
@@ -134,7 +135,7 @@ test "no step gets slow to add or run as its script grows" (verse: [Piece; 2]) {
 
 test "blocks don't get slow to add or to leave as they're nested deeper" {
   expect_modest_growth(size => {
-    var plan = Plan(), nest = Step.wait_all([at(plan.add_counter("gate"), 1)])
+    var plan = gated_plan(), nest = doomed()
     for _ in 0..size {
       counter = plan.add_counter("cleaned")
       nest = :block([nest], [:advance(counter, 1), :release(counter)])

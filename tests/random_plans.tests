@@ -6,6 +6,7 @@ import eventcount {
 }
 import random { Rng }
 import ../kernel { Mode }
+import ./helpers { doomed }
 import ./model { Model, Wait }
 
 const counter_count = 3
@@ -95,7 +96,7 @@ fn give_role(edit rng: Rng, edit script: List<Step>, is_source: Bool, shared_siz
     script.insert(position, step)
   }
 
-  if rng.below(5) == 0 { script.push(:wait_all([at(gate, 1)])) }
+  if rng.below(5) == 0 { script.push(doomed(gate)) }
 }
 
 // Releases some of the counters that a script advances, anywhere after their last advances.
@@ -132,9 +133,14 @@ fn with_blocks(edit rng: Rng, steps: [Step], is_in_loop: Bool) -> List<Step> {
 
     if rng.below(2) == 0 { cleanup.push(:advance(tidied, 1)) }
     if rng.below(6) == 0 {
-      goal = if is_in_loop { at_round(gate, offset: -rng.below(3)) } else { at(gate, 1) }
+      wait = if is_in_loop {
+        Step.wait_all([at_round(gate, offset: -rng.below(3))])
+      } else {
+        doomed(gate)
+      }
+
       position = rng.below(body.size + 1)
-      body.insert(position, :wait_all([goal]))
+      body.insert(position, wait)
     }
 
     script.remove_range(start, end)

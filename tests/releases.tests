@@ -1,4 +1,5 @@
 import eventcount { CounterId, Options, Plan, ScriptError, Step, at }
+import ./helpers { expect_refused }
 
 test "a release closes a counter while its task carries on" {
   var plan = Plan()
@@ -52,12 +53,8 @@ test "a release has to come once, outside any loop, and after all of its advance
     ([advance, release, :repeat(times, [:repeat(1, [advance])])], :advance_after_release(made)),
   ]
   plan.add_task("accepted", [:repeat(times, [advance]), release, :advance(other, 1)])
-  before = plan.run()
-  for (script, expected) in cases {
-    expect plan.add_task("refused", script) fails error and error == expected
-  }
-
-  expect plan.run() == before and before.all_finished()
+  expect_refused(edit plan, cases)
+  expect plan.run().all_finished()
 }
 
 test "a refused release says why in words" {

@@ -1,28 +1,13 @@
 // What an explanation says of a stream that broke, or that never ended.
-import eventcount { CounterId, Options, Plan, Report, Step, at, batches }
-
-const gate = CounterId(0)
-const made = CounterId(1)
-const done = CounterId(2)
-
-fn plan_with(names: [Str]) -> Plan {
-  var plan = Plan()
-  for name in names { _ = plan.add_counter(name) }
-  plan
-}
-
-fn run_in_any_turns(plan: Plan) -> Report {
-  plan.run(Options { steps_per_turn: each(1, 2, 3, 7, Int.max_value()) })
-}
-
-fn doomed() -> Step { :wait_all([at(gate, 1)]) }
+import eventcount { Step, at, batches }
+import ./helpers { done, doomed, made, run_in_any_turns, usual_plan }
 
 fn fails_and_releases(amount: Int) -> Step {
   :block([:advance(made, amount), doomed()], [:release(made)])
 }
 
 test "a source that fails before its release is shown as failed" {
-  var plan = plan_with(["gate", "made", "done"])
+  var plan = usual_plan()
   plan.add_task("source", [fails_and_releases(7)])
   plan.add_task("reader", [:stream(batches(made, 5), [:forward(done)])])
   run = run_in_any_turns(plan)
@@ -36,7 +21,7 @@ test "a source that fails before its release is shown as failed" {
 }
 
 test "each producer is shown by whether it failed or released first" {
-  var plan = plan_with(["gate", "made"])
+  var plan = usual_plan()
   plan.add_task("early", [:advance(made, 3), :release(made), doomed()])
   plan.add_task("late", [fails_and_releases(2)])
   plan.add_task("never", [:advance(made, 2), doomed()])
@@ -54,7 +39,7 @@ test "each producer is shown by whether it failed or released first" {
 }
 
 test "a task may release one counter before it fails, and another after" {
-  var plan = plan_with(["gate", "made", "done"])
+  var plan = usual_plan()
   plan.add_task("source", [:advance(done, 1), :release(done), fails_and_releases(1)])
   plan.add_task("audit", [:wait_any([at(made, 2), at(done, 2)])])
   expect run_in_any_turns(plan).explanation() == """
@@ -68,32 +53,31 @@ test "a task may release one counter before it fails, and another after" {
 }
 
 test "a reader that's stuck needed its batch or a clean end, and a circular wait only the batch" {
-  var plan = plan_with(["gate", "jobs", "done"])
-  jobs = CounterId(1)
-  plan.add_task("boss", [:advance(jobs, 7), :wait_all([at(done, 7)])])
-  plan.add_task("worker", [:stream(batches(jobs, 5), [:forward(done)])])
+  var plan = usual_plan()
+  plan.add_task("boss", [:advance(made, 7), :wait_all([at(done, 7)])])
+  plan.add_task("worker", [:stream(batches(made, 5), [:forward(done)])])
   expect run_in_any_turns(plan).explanation() == """
-    jobs stopped at 7, because its remaining producers are stuck: boss
+    made stopped at 7, because its remaining producers are stuck: boss
       worker (stuck) needed 10, or a clean end
     done stopped at 5, because its remaining producers are stuck: worker
       boss (stuck) needed 7
     circular wait: boss, worker
       boss waits for done >= 7 from worker
-      worker waits for jobs >= 10 from boss
+      worker waits for made >= 10 from boss
     """
 }
 
 test "a reader of a counter with no producer needed its batch or a clean end" {
-  var plan = plan_with(["gate", "jobs", "done"])
-  plan.add_task("worker", [:stream(batches(CounterId(1), 5), [:forward(done)])])
+  var plan = usual_plan()
+  plan.add_task("worker", [:stream(batches(made, 5), [:forward(done)])])
   expect run_in_any_turns(plan).explanation() == """
-    jobs stopped at 0, because no task advances it
+    made stopped at 0, because no task advances it
       worker (failed) needed 5, or a clean end
     """
 }
 
 test "a wait in a loop's body isn't a wait for a batch, even for the same count" {
-  var plan = plan_with(["gate", "made"])
+  var plan = usual_plan()
   plan.add_task("source", [:advance(made, 7)])
   plan.add_task("reader", [:stream(batches(made, 5), [:wait_all([at(made, 10)])])])
   expect run_in_any_turns(plan).explanation() == """

@@ -1,7 +1,6 @@
 // Checks what must hold of every stream, from the outside and with no model of a run.
-import eventcount {
-  Batches, CounterId, Options, Plan, Report, SequencerId, Step, TaskId, at, batches,
-}
+import eventcount { Options, Report, Step, TaskId, batches }
+import ./helpers { doomed, door, made, usual_plan }
 
 type Few = Int where 0 <= it <= 4
 
@@ -13,24 +12,18 @@ data Source { times: Few, amount: Few, ending: Ending }
 // Workers that share a stream, or each read it alone. Some take longer over a batch than others.
 data Crew { delays: [Few; 3], size: Few, is_shared: Bool }
 
-const made = CounterId(0)
-const gate = CounterId(1)
-
 fn Source.script(self) -> List<Step> {
   var script: List<Step> = [:repeat(@times, [:advance(made, @amount)])]
-  doomed = Step.wait_all([at(gate, 1)])
   if @ending is :releases | :releases_and_fails { script.push(:release(made)) }
-  if @ending is :fails_early | :releases_and_fails { script.push(doomed) }
-  if @ending is :fails_and_releases { script.push(:block([doomed], [:release(made)])) }
+  if @ending is :fails_early | :releases_and_fails { script.push(doomed()) }
+  if @ending is :fails_and_releases { script.push(:block([doomed()], [:release(made)])) }
   script
 }
 
 // Each worker forwards to a counter of its own. Returns the run, and the workers.
 fn Crew.run(self, sources: [Source], steps_per_turn: Int) -> (Report, List<TaskId>) {
-  var plan = Plan()
-  for name in ["made", "gate"] { _ = plan.add_counter(name) }
-  next = plan.add_sequencer("next")
-  input = batches(made, 1 + @size, shared_by: if @is_shared { next } else { none })
+  var plan = usual_plan()
+  input = batches(made, 1 + @size, shared_by: if @is_shared { door } else { none })
   workers = @delays.map(delay => {
     output = plan.add_counter("output")
     plan.add_task("worker", [:stream(input, [:repeat(delay, [:wait_all([])]), :forward(output)])])

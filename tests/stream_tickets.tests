@@ -1,32 +1,25 @@
 // Which goals may use a ticket that's taken in a stream loop's body.
-import eventcount { CounterId, Options, Plan, Report, SequencerId, Step, at_ticket, batches }
+import eventcount { Plan, SequencerId, Step, at_ticket, batches }
+import ./helpers { done, door, made, run_in_any_turns, usual_plan }
 
-const made = CounterId(1)
-const left = CounterId(2)
-const door = SequencerId(0)
 const next = SequencerId(1)
 
 fn plan_with_source(items: Int) -> Plan {
-  var plan = Plan()
-  for name in ["gate", "made", "left"] { _ = plan.add_counter(name) }
-  for name in ["door", "next"] { _ = plan.add_sequencer(name) }
+  var plan = usual_plan()
+  _ = plan.add_sequencer("next")
   plan.add_task("source", [:advance(made, items)])
   plan
 }
 
-fn run_in_any_turns(plan: Plan) -> Report {
-  plan.run(Options { steps_per_turn: each(1, 2, 3, 7, Int.max_value()) })
-}
-
 test "a goal after a stream loop can't rely on a ticket from its body" {
   var plan = plan_with_source(0)
-  turn: List<Step> = [:wait_all([at_ticket(left, door)]), :advance(left, 1)]
+  turn: List<Step> = [:wait_all([at_ticket(done, door)]), :advance(done, 1)]
   plan.add_task("ann", [Step.take_ticket(door)] + turn)
   reading = Step.stream(batches(made, 1, shared_by: each(none, next)), [:take_ticket(door)])
   later: List<Step> = each(turn, [:stream(batches(made, 1), turn)])
   expect plan.add_task("bob", [reading] + later) fails error and error == :ticket_not_taken(door)
   run = run_in_any_turns(plan)
-  expect run.outcomes.items == [:finished, :finished] and run.values[left] == 1
+  expect run.outcomes.items == [:finished, :finished] and run.values[done] == 1
 }
 
 test "a task that also took a ticket before its stream loop uses its latest" {

@@ -1,11 +1,7 @@
 import eventcount {
-  CounterId, Options, Plan, Report, ScriptError, SequencerId, Step, at, at_round, at_ticket,
-  batches,
+  CounterId, Options, Plan, ScriptError, SequencerId, Step, at, at_round, at_ticket, batches,
 }
-
-fn run_in_any_turns(plan: Plan) -> Report {
-  plan.run(Options { steps_per_turn: each(1, 2, 3, 7, Int.max_value()) })
-}
+import ./helpers { doomed, expect_refused, gated_plan, run_in_any_turns }
 
 fn packing(items: Int?) -> Plan {
   var plan = Plan()
@@ -89,12 +85,11 @@ test "a wait for a batch can be circular" {
 }
 
 fn failing_source(releases: Bool) -> Plan {
-  var plan = Plan()
-  gate = plan.add_counter("gate")
+  var plan = gated_plan()
   raw = plan.add_counter("raw")
   parsed = plan.add_counter("parsed")
   stored = plan.add_counter("stored")
-  var script: List<Step> = [:advance(raw, 7), :wait_all([at(gate, 1)])]
+  var script: List<Step> = [:advance(raw, 7), doomed()]
   if releases { script.insert(1, :release(raw)) }
   plan.add_task("source", script)
   plan.add_task("parse", [:stream(batches(raw, 5), [:forward(parsed)])])
@@ -121,10 +116,9 @@ test "a producer that fails after its release doesn't break the stream" {
 }
 
 test "one failed producer breaks a stream, even if another closes it after a full batch" {
-  var plan = Plan()
-  gate = plan.add_counter("gate")
+  var plan = gated_plan()
   made = plan.add_counter("made")
-  plan.add_task("bad", [:wait_all([at(gate, 1)]), :advance(made, 1)])
+  plan.add_task("bad", [doomed(), :advance(made, 1)])
   plan.add_task("good", [:repeat(10, [:advance(made, 1)]), :release(made)])
   plan.add_task("reader", [:stream(batches(made, 5), [])])
   expect run_in_any_turns(plan).explanation() == """
@@ -184,12 +178,7 @@ test "a stream loop is outside every loop, and a forward inside a stream loop" {
     ([pack, :release(packed), pack], :advance_after_release(packed)),
   ]
   plan.add_task("accepted", [pack, :release(packed)])
-  before = plan.run()
-  for (script, expected) in cases {
-    expect plan.add_task("refused", script) fails error and error == expected
-  }
-
-  expect plan.run() == before
+  expect_refused(edit plan, cases)
 }
 
 fn stage(input: CounterId, output: CounterId) -> Step {
@@ -201,19 +190,14 @@ test "a stream can't feed itself, directly or through any other loops" {
   [a, b, c, d] = List.filled_by(4, _ => plan.add_counter("stream")) else panic("there are four")
   plan.add_task("first", [:advance(a, 3), :release(a), stage(a, b)])
   plan.add_task("second", [stage(b, c)])
-  cases: List<(List<Step>, CounterId)> = [
-    ([stage(d, d)], d),
-    ([:stream(batches(d, 1), [:repeat(0, [:advance(d, 0)])])], d),
-    ([stage(c, a)], c),
-    ([stage(c, d), stage(d, a)], d),
-    ([stage(d, a), stage(c, d)], c),
+  cases: List<(List<Step>, ScriptError)> = [
+    ([stage(d, d)], :feeds_itself(d)),
+    ([:stream(batches(d, 1), [:repeat(0, [:advance(d, 0)])])], :feeds_itself(d)),
+    ([stage(c, a)], :feeds_itself(c)),
+    ([stage(c, d), stage(d, a)], :feeds_itself(d)),
+    ([stage(d, a), stage(c, d)], :feeds_itself(c)),
   ]
-  before = plan.run()
-  for (script, counter) in cases {
-    expect plan.add_task("refused", script) fails error and error == :feeds_itself(counter)
-  }
-
-  expect plan.run() == before
+  expect_refused(edit plan, cases)
 
   // The refused scripts left no feed behind, two ways to one counter aren't a circle, and an
   // advance outside the body feeds nothing.
@@ -273,11 +257,7 @@ test "a refused script leaves a plan with a shared stream as it was" {
     ([:advance(z, 1), :release(z), :advance(z, 1)], :advance_after_release(z)),
     ([:repeat(2, [:forward(z)])], :forward_outside_stream(z)),
   ]
-  before = plan.run()
-  for (script, expected) in cases {
-    expect plan.add_task("refused", script) fails error and error == expected
-    expect plan.run() == before
-  }
+  expect_refused(edit plan, cases)
 
   expect plan.add_task("accepted", [
     :stream(batches(y, 1), [:wait_all([at(x, 1)]), :forward(z)]),
