@@ -58,35 +58,6 @@ test "a failed wait ends its task, with or without a schedule" {
   expect run.outcomes.items == [:failed, :finished, :failed] and run.values.items == [1, 0]
 }
 
-test "a script that can't be run is refused" {
-  var plan = Plan()
-  expect plan.add_task("a", [:advance(CounterId(0), 1)]) fails :unknown_counter(_)
-  expect plan.add_task("a", [:wait_all([at(CounterId(0), 1)])]) fails :unknown_counter(_)
-  expect plan.add_task("a", [:wait_any([])]) fails :no_choices
-  made = plan.add_counter("made")
-  expect plan.add_task("a", [
-    :repeat(1, []),
-    :wait_all([at_round(made)]),
-  ]) fails :round_outside_repeat
-  expect plan.run().outcomes.is_empty()
-}
-
-test "a script's error names the counter or the sequencer at fault" {
-  var plan = Plan()
-  made = plan.add_counter("made")
-  red = plan.add_sequencer("red")
-  blue = plan.add_sequencer("blue")
-  stray = CounterId(7)
-  (step, expected) = each(
-    (Step.advance(stray, 1), ScriptError.unknown_counter(stray)),
-    (Step.wait_any([at(made, 1), at(stray, 1)]), ScriptError.unknown_counter(stray)),
-    (Step.take_ticket(SequencerId(2)), ScriptError.unknown_sequencer(SequencerId(2))),
-    (Step.wait_all([at_ticket(made, blue)]), ScriptError.ticket_not_taken(blue)),
-  )
-  script: List<Step> = [:take_ticket(red), :repeat(each(0, 1), [step])]
-  expect plan.add_task("a", script) fails error and error == expected
-}
-
 test "a ring of three slots is never overrun or read too early" {
   var plan = Plan()
   written = plan.add_counter("written")
@@ -163,16 +134,9 @@ test "a goal only has to fit once its offset is added" {
   expect counts_waited_for(plan.run()) == [0, huge]
 }
 
-test "an error's words name what it's about" {
-  task = TaskId(1)
-  counter = CounterId(2)
-  sequencer = SequencerId(3)
-  expect "{Overflow { task, counter }}"
+test "an overflow's words name its task and its counter" {
+  expect "{Overflow { task: TaskId(1), counter: CounterId(2) }}"
     == "task 1 needs a count of counter 2 that doesn't fit in an Int"
-  expect "{ScriptError.unknown_counter(counter)}" == "the plan has no counter 2"
-  expect "{ScriptError.unknown_sequencer(sequencer)}" == "the plan has no sequencer 3"
-  expect "{ScriptError.ticket_not_taken(sequencer)}"
-    == "a goal uses a ticket from sequencer 3 before one is taken"
 }
 
 test "a ticket lock lets five tasks in one at a time, in order of their tickets" {

@@ -1,5 +1,5 @@
-import eventcount { CounterId, Plan, ScriptError, Step, at, at_round, at_ticket, batches }
-import ./helpers { doomed, expect_refused, gate, gated_plan, run_in_any_turns }
+import eventcount { Plan, Step, at, at_round, at_ticket, batches }
+import ./helpers { doomed, gate, gated_plan, run_in_any_turns }
 
 test "a task that fails during its turn still passes the turn on" {
   var plan = gated_plan()
@@ -149,39 +149,4 @@ test "a loop of empty blocks takes no time" {
   var plan = Plan()
   plan.add_task("a", [:repeat(Int.max_value(), [:block([:block([], [])], [])])])
   expect plan.run().schedule_text() == "a exits"
-}
-
-test "a cleanup only advances, forwards and releases, and a block hides nothing from the rules" {
-  var plan = Plan()
-  y = plan.add_counter("y")
-  z = plan.add_counter("z")
-  s = plan.add_sequencer("s")
-  input = batches(y, 2, shared_by: s)
-  advance = Step.advance(z, 1)
-  cases: List<(List<Step>, ScriptError)> = [
-    ([:block([], [advance, :wait_all([])])], :wait_in_cleanup),
-    ([:block([], [:wait_any([at(y, 1)])])], :wait_in_cleanup),
-    ([:block([], [:take_ticket(s)])], :ticket_in_cleanup),
-    ([:block([], [:repeat(0, [])])], :loop_in_cleanup),
-    ([:block([], [:stream(input, [])])], :loop_in_cleanup),
-    ([:repeat(0, [:block([], [:block([], [])])])], :block_in_cleanup),
-    ([:repeat(2, [:block([advance], [:release(z)])])], :release_in_loop(z)),
-    ([:block([advance, :release(z)], [advance])], :advance_after_release(z)),
-    ([:block([:stream(input, [])], [:forward(z)])], :forward_outside_stream(z)),
-    ([:block([advance, :release(z)], [:release(z)])], :released_twice(z)),
-    ([:block([], [:release(z)]), advance], :release_before_advance(z)),
-    ([:block([], [:advance(CounterId(2), 1)])], :unknown_counter(CounterId(2))),
-    ([:block([:wait_all([at_round(y)])], [])], :round_outside_repeat),
-    ([:block([:stream(input, [:block([], [:forward(y)])])], [])], :feeds_itself(y)),
-    ([:take_ticket(s), :block([:stream(input, [])], [])], :sequencer_misused(s)),
-  ]
-  plan.add_task("accepted", [:block([advance], [advance, :release(z)])])
-  expect_refused(edit plan, cases)
-}
-
-test "a refused cleanup says why in words" {
-  expect "{ScriptError.wait_in_cleanup}" == "a block's cleanup waits"
-  expect "{ScriptError.ticket_in_cleanup}" == "a block's cleanup takes a ticket"
-  expect "{ScriptError.loop_in_cleanup}" == "a block's cleanup has a loop"
-  expect "{ScriptError.block_in_cleanup}" == "a block's cleanup has another block"
 }

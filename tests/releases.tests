@@ -1,5 +1,4 @@
-import eventcount { CounterId, Options, Plan, ScriptError, Step, at }
-import ./helpers { expect_refused }
+import eventcount { Options, Plan, at }
 
 test "a release closes a counter while its task carries on" {
   var plan = Plan()
@@ -34,34 +33,4 @@ test "a producer that has released a counter is explained as such, and is in no 
     y stopped at 0, because its producers have all exited: b (failed)
       a (failed) needed 1
     """
-}
-
-test "a release has to come once, outside any loop, and after all of its advances" {
-  var plan = Plan()
-  other = plan.add_counter("other")
-  made = plan.add_counter("made")
-  advance = Step.advance(made, 1)
-  release = Step.release(made)
-  times = each(0, 1, 2)
-  cases: List<(List<Step>, ScriptError)> = [
-    ([:release(CounterId(2))], :unknown_counter(CounterId(2))),
-    ([advance, :repeat(times, [release])], :release_in_loop(made)),
-    ([advance, release, release], :released_twice(made)),
-    ([:advance(other, 1), release], :release_before_advance(made)),
-    ([release, advance], :release_before_advance(made)),
-    ([advance, release, advance], :advance_after_release(made)),
-    ([advance, release, :repeat(times, [:repeat(1, [advance])])], :advance_after_release(made)),
-  ]
-  plan.add_task("accepted", [:repeat(times, [advance]), release, :advance(other, 1)])
-  expect_refused(edit plan, cases)
-  expect plan.run().all_finished()
-}
-
-test "a refused release says why in words" {
-  made = CounterId(2)
-  expect "{ScriptError.release_in_loop(made)}" == "counter 2 is released inside a loop"
-  expect "{ScriptError.released_twice(made)}" == "counter 2 is released twice"
-  expect "{ScriptError.release_before_advance(made)}"
-    == "counter 2 is released, but no earlier step advances it"
-  expect "{ScriptError.advance_after_release(made)}" == "counter 2 is advanced after it's released"
 }

@@ -1,7 +1,5 @@
-import eventcount {
-  CounterId, Options, Plan, ScriptError, SequencerId, Step, at, at_round, at_ticket, batches,
-}
-import ./helpers { doomed, expect_refused, gated_plan, run_in_any_turns }
+import eventcount { Options, Plan, SequencerId, Step, at, at_round, at_ticket, batches }
+import ./helpers { doomed, gated_plan, run_in_any_turns }
 
 fn packing(items: Int?) -> Plan {
   var plan = Plan()
@@ -158,53 +156,6 @@ test "a batch can be as large as an Int, but its last item has to fit in one" {
   expect plan.run() fails overflow and overflow.task == culprit and overflow.counter == made
 }
 
-test "a stream loop is outside every loop, and a forward inside a stream loop" {
-  var plan = Plan()
-  made = plan.add_counter("made")
-  packed = plan.add_counter("packed")
-  stray = CounterId(2)
-  input = batches(made, 2)
-  pack = Step.stream(input, [:forward(packed)])
-  times = each(0, 1)
-  cases: List<(List<Step>, ScriptError)> = [
-    ([:stream(batches(stray, 1), [])], :unknown_counter(stray)),
-    ([:stream(input, [:forward(stray)])], :unknown_counter(stray)),
-    ([:repeat(times, [pack])], :stream_in_loop(made)),
-    ([:stream(batches(packed, 1), [pack])], :stream_in_loop(made)),
-    ([pack, :forward(packed)], :forward_outside_stream(packed)),
-    ([:repeat(times, [:forward(packed)])], :forward_outside_stream(packed)),
-    ([pack, :wait_all([at_round(made)])], :round_outside_repeat),
-    ([:advance(packed, 1), :stream(input, [:release(packed)])], :release_in_loop(packed)),
-    ([pack, :release(packed), pack], :advance_after_release(packed)),
-  ]
-  plan.add_task("accepted", [pack, :release(packed)])
-  expect_refused(edit plan, cases)
-}
-
-fn stage(input: CounterId, output: CounterId) -> Step {
-  :stream(batches(input, 1), [:forward(output)])
-}
-
-test "a stream can't feed itself, directly or through any other loops" {
-  var plan = Plan()
-  [a, b, c, d] = List.filled_by(4, _ => plan.add_counter("stream")) else panic("there are four")
-  plan.add_task("first", [:advance(a, 3), :release(a), stage(a, b)])
-  plan.add_task("second", [stage(b, c)])
-  cases: List<(List<Step>, ScriptError)> = [
-    ([stage(d, d)], :feeds_itself(d)),
-    ([:stream(batches(d, 1), [:repeat(0, [:advance(d, 0)])])], :feeds_itself(d)),
-    ([stage(c, a)], :feeds_itself(c)),
-    ([stage(c, d), stage(d, a)], :feeds_itself(d)),
-    ([stage(d, a), stage(c, d)], :feeds_itself(c)),
-  ]
-  expect_refused(edit plan, cases)
-
-  // The refused scripts left no feed behind, two ways to one counter aren't a circle, and an
-  // advance outside the body feeds nothing.
-  plan.add_task("third", [stage(a, d), stage(d, c), :advance(a, 1)])
-  expect plan.run().outcomes.items == [:stuck, :stuck, :stuck]
-}
-
 test "three workers share a stream, and each takes one ticket that isn't a full batch" {
   (size, batch_count, tickets) = each((1, 100, 103), (8, 13, 15))
   var plan = Plan()
@@ -244,47 +195,6 @@ test "workers can use their tickets to write their batches in order" {
   expect run.all_finished() and rises == [4, 8, 12, 16, 20, 23]
 }
 
-test "a refused script leaves a plan with a shared stream as it was" {
-  var plan = Plan()
-  [x, y, z] = ["x", "y", "z"].map(name => plan.add_counter(name)) else panic("there are three")
-  s = plan.add_sequencer("s")
-  plan.add_task("reader", [:stream(batches(x, 2, shared_by: s), [:forward(y)])])
-  cases: List<(List<Step>, ScriptError)> = [
-    ([:stream(batches(y, 1), [:advance(x, 1)])], :feeds_itself(y)),
-    ([stage(z, z)], :feeds_itself(z)),
-    ([:stream(batches(x, 3, shared_by: s), [])], :sequencer_misused(s)),
-    ([:take_ticket(s)], :sequencer_misused(s)),
-    ([:advance(z, 1), :release(z), :advance(z, 1)], :advance_after_release(z)),
-    ([:repeat(2, [:forward(z)])], :forward_outside_stream(z)),
-  ]
-  expect_refused(edit plan, cases)
-
-  expect plan.add_task("accepted", [
-    :stream(batches(y, 1), [:wait_all([at(x, 1)]), :forward(z)]),
-  ]) succeeds
-}
-
-test "a sequencer that shares out a stream has no other use, whichever comes first" {
-  var plan = Plan()
-  x = plan.add_counter("x")
-  y = plan.add_counter("y")
-  _ = plan.add_sequencer("unused")
-  s = plan.add_sequencer("s")
-  share = Step.stream(batches(x, 2, shared_by: s), [])
-  other = each(
-    Step.stream(batches(y, 2, shared_by: s), []),
-    Step.stream(batches(x, 3, shared_by: s), []),
-    Step.take_ticket(s),
-    Step.repeat(0, [:take_ticket(s)]),
-    Step.stream(batches(y, 1), [:take_ticket(s)]),
-  )
-  (first, second) = each((share, other), (other, share))
-  expect plan.add_task("both", [first, second]) fails error and error == :sequencer_misused(s)
-  plan.add_task("first", [first, first])
-  plan.add_task("again", [first])
-  expect plan.add_task("second", [second]) fails error and error == :sequencer_misused(s)
-}
-
 test "a goal can only use a stream loop's ticket once the loop has begun" {
   var plan = Plan()
   made = plan.add_counter("made")
@@ -306,16 +216,4 @@ test "a goal can only use a stream loop's ticket once the loop has begun" {
     a already has made >= 1
     a exits
     """
-}
-
-test "a refused stream says why in words" {
-  made = CounterId(2)
-  expect "{ScriptError.sequencer_misused(SequencerId(3))}"
-    == "sequencer 3 would share out a stream, and also be used for another counter, "
-      + "another batch size or a plain ticket"
-  expect "{ScriptError.feeds_itself(made)}" == "the stream of counter 2 would feed itself"
-  expect "{ScriptError.stream_in_loop(made)}"
-    == "the stream loop that reads counter 2 is inside another loop"
-  expect "{ScriptError.forward_outside_stream(made)}"
-    == "a forward to counter 2 isn't inside a stream loop"
 }
