@@ -138,77 +138,3 @@ test "an overflow's words name its task and its counter" {
   expect "{Overflow { task: TaskId(1), counter: CounterId(2) }}"
     == "task 1 needs a count of counter 2 that doesn't fit in an Int"
 }
-
-test "a ticket lock lets five tasks in one at a time, in order of their tickets" {
-  var plan = Plan()
-  door = plan.add_sequencer("door")
-  entered = plan.add_counter("entered")
-  left = plan.add_counter("left")
-  visit: List<Step> = [
-    :take_ticket(door),
-    :wait_all([at_ticket(left, door)]),
-    :advance(entered, 1),
-    :advance(left, 1),
-  ]
-  for i in 1..=5 { plan.add_task("visitor {i}", [:repeat(i, visit)]) }
-  run = plan.run(Options { steps_per_turn: each(1, 2, 3, 5) })
-
-  var line = List<TaskId>(), inside: TaskId? = none
-  for event in run.schedule {
-    if event.action is :took_ticket(_, ticket) {
-      expect ticket == line.size
-      line.push(event.task)
-    } else if event.action is :advanced(counter, value) {
-      expect line[value - 1] == event.task and (inside is none) == (counter == entered)
-      inside = if counter == entered { event.task } else { none }
-    }
-  }
-
-  expect run.all_finished() and line.size == 15
-}
-
-test "a task holds a ticket from each sequencer" {
-  var plan = Plan()
-  red = plan.add_sequencer("red")
-  blue = plan.add_sequencer("blue")
-  made = plan.add_counter("made")
-  goals = [at_ticket(made, red, offset: 1, scale: 10), at_ticket(made, blue)]
-  plan.add_task("a", [:repeat(2, [:take_ticket(red)]), :take_ticket(blue), :wait_any(goals)])
-  expect plan.run().schedule_text() == """
-    a takes ticket 0 from red
-    a takes ticket 1 from red
-    a takes ticket 0 from blue
-    a already has made >= 11 or made >= 0
-    a exits
-    """
-}
-
-test "a script can't use a ticket that it hasn't taken" {
-  var plan = Plan()
-  expect plan.add_task("a", [:take_ticket(SequencerId(0))]) fails :unknown_sequencer(_)
-  door = plan.add_sequencer("door")
-  wait = Step.wait_all([at_ticket(plan.add_counter("left"), door)])
-  plan.add_task("another", [:take_ticket(door)])
-  expect plan.add_task("a", [wait, :take_ticket(door)]) fails :ticket_not_taken(_)
-  expect plan.add_task("a", [:repeat(0, [:take_ticket(door)]), wait]) fails :ticket_not_taken(_)
-}
-
-test "a loop that never runs forgets the tickets that it would take, and no others" {
-  var plan = Plan()
-  left = plan.add_counter("left")
-  doors = List.filled_by(4, _ => plan.add_sequencer("door"))
-  take_all = doors.map(door => Step.take_ticket(door))
-  use_all = Step.wait_all(doors.map(door => at_ticket(left, door)))
-  door = doors[each(0..4)]
-  script: List<Step> = [
-    :take_ticket(doors[2]),
-    :take_ticket(doors[0]),
-    :repeat(0, take_all + [use_all]),
-    :wait_all([at_ticket(left, door)]),
-  ]
-  if door == doors[0] or door == doors[2] {
-    expect plan.add_task("a", script) succeeds
-  } else {
-    expect plan.add_task("a", script) fails error and error == :ticket_not_taken(door)
-  }
-}

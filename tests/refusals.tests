@@ -10,6 +10,7 @@ test "a script that can't be run is refused" {
   expect_refused(edit plan, [
     ([:advance(first, 1)], :unknown_counter(first)),
     ([:wait_all([at(first, 1)])], :unknown_counter(first)),
+    ([:take_ticket(SequencerId(0))], :unknown_sequencer(SequencerId(0))),
     ([:wait_any([])], :no_choices),
   ])
   counter = plan.add_counter("counter")
@@ -60,6 +61,7 @@ test "a stream loop is outside every loop, and a forward inside a stream loop" {
   cases: List<(List<Step>, ScriptError)> = [
     ([:stream(batches(stray, 1), [])], :unknown_counter(stray)),
     ([:stream(input, [:forward(stray)])], :unknown_counter(stray)),
+    ([:stream(batches(made, 2, SequencerId(1)), [])], :unknown_sequencer(SequencerId(1))),
     ([:repeat(times, [pack])], :stream_in_loop(made)),
     ([:stream(batches(done, 1), [pack])], :stream_in_loop(made)),
     ([pack, :forward(done)], :forward_outside_stream(done)),

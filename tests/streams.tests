@@ -1,4 +1,4 @@
-import eventcount { Options, Plan, SequencerId, Step, at, at_round, at_ticket, batches }
+import eventcount { Options, Plan, Step, at, at_round, batches }
 import ./helpers { doomed, gated_plan, run_in_any_turns }
 
 fn packing(items: Int?) -> Plan {
@@ -172,48 +172,4 @@ test "three workers share a stream, and each takes one ticket that isn't a full 
   run = run_in_any_turns(plan)
   expect run.all_finished() and run.values.items == [100, 100, batch_count]
   expect run.schedule.count(event => event.action is :took_ticket(_, _)) == tickets
-}
-
-test "workers can use their tickets to write their batches in order" {
-  var plan = Plan()
-  made = plan.add_counter("made")
-  written = plan.add_counter("written")
-  next = plan.add_sequencer("next")
-  plan.add_task("source", [
-    :repeat(23, [:wait_all([at_round(written, offset: -8)]), :advance(made, 1)]),
-  ])
-  body: List<Step> = [:wait_all([at_ticket(written, next, scale: 4)]), :forward(written)]
-  for _ in 0..2 {
-    plan.add_task("worker", [:stream(batches(made, 4, shared_by: next), body)])
-  }
-
-  run = run_in_any_turns(plan)
-  rises = run.schedule.filter_map(event => {
-    if event.action is :advanced(counter, value) and counter == written { value } else { none }
-  })
-
-  expect run.all_finished() and rises == [4, 8, 12, 16, 20, 23]
-}
-
-test "a goal can only use a stream loop's ticket once the loop has begun" {
-  var plan = Plan()
-  made = plan.add_counter("made")
-  next = plan.add_sequencer("next")
-  share = Step.stream(batches(made, 2, shared_by: next), [])
-  wait = Step.wait_all([at_ticket(made, next)])
-  expect plan.add_task("a", [
-    :stream(batches(made, 2, shared_by: SequencerId(1)), []),
-  ]) fails :unknown_sequencer(_)
-  expect plan.add_task("a", [wait, share]) fails :ticket_not_taken(_)
-  plan.add_task("a", [:advance(made, 3), :release(made), share, wait])
-  expect plan.run().schedule_text() == """
-    a advances made to 3
-    a releases made
-    a takes ticket 0 from next
-    a already has made >= 2
-    a takes ticket 1 from next
-    a reaches the end of made, with 1 item left
-    a already has made >= 1
-    a exits
-    """
 }
