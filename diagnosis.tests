@@ -107,6 +107,24 @@ test "a task that has released a counter no longer holds it up" {
   ])
 }
 
+test "ending one task of a circular wait fails the other's wait, and lets it go on" {
+  var kernel = Kernel()
+  a = kernel.add_task()
+  b = kernel.add_task()
+  x = kernel.add_counter([a])
+  y = kernel.add_counter([b])
+  first_x = Threshold { counter: x, count: 1 }
+  _ = kernel.wait(a, :all_of, [Threshold { counter: y, count: 1 }])
+  _ = kernel.wait(b, :all_of, [first_x])
+  expect circular_waits(kernel).map(found => found.tasks) == [[a, b]]
+  expect not kernel.is_out_of_reach(first_x)
+
+  expect kernel.exit(a) == [b] and kernel.status(b) == :running
+  expect circular_waits(kernel) == [] and kernel.is_out_of_reach(first_x)
+  expect kernel.is_producer(a, x) and not kernel.has_released(a, x)
+  expect kernel.advance(b, y) == [] and kernel.value(y) == 1
+}
+
 fn some_numbers(edit rng: random.Rng, size: Int, below: Int) -> List<Int> {
   List.filled_by(size, _ => rng.below(below))
 }

@@ -1,3 +1,6 @@
+// Schedules, turns, repeats and overflows. tests/ has a file for each other topic.
+import ./tests/helpers { run_in_any_turns, usual_plan }
+
 test "the schedule has every step and every wake, in order" {
   var plan = Plan()
   parsed = plan.add_counter("parsed")
@@ -14,6 +17,12 @@ test "the schedule has every step and every wake, in order" {
     parse exits
     store exits
     """
+}
+
+test "a wait_all of no goals is met at once" {
+  var plan = usual_plan()
+  plan.add_task("t", [:wait_all([])])
+  expect run_in_any_turns(plan).schedule_text() == "t already has all of nothing\nt exits"
 }
 
 test "a failed wait ends its task, and so fails the next stage" {

@@ -1,3 +1,4 @@
+// Blocks, and when their cleanups run.
 import eventcount { Plan, Step, at, at_round, at_ticket, batches }
 import ./helpers { doomed, gate, gated_plan, run_in_any_turns }
 
@@ -112,7 +113,7 @@ test "a cleanup forwards the batch that its task failed in" {
     """
 }
 
-test "a release after a failed wait leaves the stream broken" {
+test "a broken stream runs the cleanups around its loop, and not those in the loop's body" {
   var plan = gated_plan()
   jobs = plan.add_counter("jobs")
   done = plan.add_counter("done")
@@ -122,13 +123,10 @@ test "a release after a failed wait leaves the stream broken" {
     :block([:stream(batches(jobs, 5), [:block([], [:forward(done)])])], [:advance(gone, 1)]),
   ])
   run = run_in_any_turns(plan)
-  expect run.values[done] == 5 and run.values[gone] == 1
-  expect run.explanation() == """
-    gate stopped at 0, because no task advances it
-      boss (failed) needed 1
-    jobs stopped at 7, because its producers are done with it: boss (failed, then released)
-      worker (failed) needed 10, or a clean end
-    """
+  expect run.outcomes.items == [:failed, :failed]
+    and run.values[done] == 5
+    and run.values[gone] == 1
+  expect run.shortfalls.last()?.unreached is some([batch]) and batch.count == 10 and batch.is_batch
 }
 
 test "a goal of a failed wait that its own cleanup meets isn't explained" {

@@ -1,4 +1,6 @@
+// What a report says of failed and stuck tasks. broken_streams.tests has what it says of streams.
 import eventcount { Plan, at, at_round, at_ticket }
+import ./helpers { done, gate, made, run_in_any_turns, usual_plan }
 
 test "a short first stage is told apart from the stages that it starves" {
   var plan = Plan()
@@ -100,9 +102,25 @@ test "a task that walks off with its ticket leaves the next one waiting for itse
     """
 }
 
+test "a circle that a failed wait broke isn't named" {
+  var plan = usual_plan()
+  plan.add_task("ann", [:wait_all([at(done, 1), at(gate, 1)]), :advance(made, 1)])
+  plan.add_task("bob", [:wait_all([at(made, 1)]), :advance(done, 1)])
+  plan.add_task("keeper", [:advance(gate, 0)])
+  run = run_in_any_turns(plan)
+  expect run.circular_waits.is_empty()
+  expect run.explanation() == """
+    gate stopped at 0, because its producers have all exited: keeper (finished)
+      ann (failed) needed 1, but the scripts only add up to 0
+    made stopped at 0, because its producers have all exited: ann (failed)
+      bob (failed) needed 1
+    done stopped at 0, because its producers have all exited: bob (failed)
+      ann (failed) needed 1
+    """
+}
+
 test "a stage with no end of its own runs until its input closes" {
-  var plan = Plan()
-  made = plan.add_counter("made")
+  var plan = usual_plan()
   bytes = plan.add_counter("bytes")
   plan.add_task("make", [:advance(made, 3)])
   plan.add_task("send", [

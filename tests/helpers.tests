@@ -1,8 +1,7 @@
 // What the tests of plans have in common.
 import eventcount { CounterId, Options, Plan, Report, ScriptError, SequencerId, Step, at }
 
-// No task advances `gate`.
-pub const gate = CounterId(0)
+pub const gate = CounterId(0)  // So long as no task advances it, a wait for it fails.
 pub const made = CounterId(1)
 pub const done = CounterId(2)
 pub const door = SequencerId(0)

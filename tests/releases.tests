@@ -1,3 +1,4 @@
+// Releasing a counter, and carrying on.
 import eventcount { Options, Plan, at }
 
 test "a release closes a counter while its task carries on" {

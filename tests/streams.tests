@@ -1,31 +1,18 @@
+// Streams that end cleanly. broken_streams.tests has those that break, or never end.
 import eventcount { Options, Plan, Step, at, at_round, batches }
-import ./helpers { doomed, gated_plan, run_in_any_turns }
+import ./helpers { run_in_any_turns }
 
-fn packing(items: Int?) -> Plan {
+test "a stage handles every item, however full its last batch is" {
+  (items, box_count) = each((48, 10), (50, 10), (0, 0))
   var plan = Plan()
   made = plan.add_counter("made")
   packed = plan.add_counter("packed")
   boxes = plan.add_counter("boxes")
-  if items is some(times) {
-    plan.add_task("source", [:repeat(times, [:advance(made, 1)])])
-  }
-
+  plan.add_task("source", [:repeat(items, [:advance(made, 1)])])
   plan.add_task("pack", [:stream(batches(made, 5), [:forward(packed), :advance(boxes, 1)])])
-  plan
-}
-
-test "a stage handles every item, however full its last batch is" {
-  (items, boxes) = each((48, 10), (50, 10), (0, 0))
-  run = run_in_any_turns(packing(items))
+  run = run_in_any_turns(plan)
   expect run.all_finished() and run.explanation() == ""
-  expect run.values.items == [items, items, boxes]
-}
-
-test "a stream with no producer is broken" {
-  expect run_in_any_turns(packing(none)).explanation() == """
-    made stopped at 0, because no task advances it
-      pack (failed) needed 5, or a clean end
-    """
+  expect run.values.items == [items, items, box_count]
 }
 
 test "the schedule shows each clean end, whether or not its task was waiting" {
@@ -52,79 +39,14 @@ test "the schedule shows each clean end, whether or not its task was waiting" {
     """
 }
 
-fn boss_and_worker(releases: Bool) -> Plan {
+test "a boss that releases its jobs can wait for them to be done" {
   var plan = Plan()
   jobs = plan.add_counter("jobs")
   done = plan.add_counter("done")
-  var script: List<Step> = [:advance(jobs, 7), :wait_all([at(done, 7)])]
-  if releases { script.insert(1, :release(jobs)) }
-  plan.add_task("boss", script)
+  plan.add_task("boss", [:advance(jobs, 7), :release(jobs), :wait_all([at(done, 7)])])
   plan.add_task("worker", [:stream(batches(jobs, 5), [:forward(done)])])
-  plan
-}
-
-test "a boss that releases its jobs can wait for them to be done" {
-  run = run_in_any_turns(boss_and_worker(releases: true))
+  run = run_in_any_turns(plan)
   expect run.all_finished() and run.values.items == [7, 7]
-}
-
-test "a wait for a batch can be circular" {
-  run = run_in_any_turns(boss_and_worker(releases: false))
-  expect run.outcomes.items == [:stuck, :stuck] and run.values.items == [7, 5]
-  expect run.explanation() == """
-    jobs stopped at 7, because its remaining producers are stuck: boss
-      worker (stuck) needed 10, or a clean end
-    done stopped at 5, because its remaining producers are stuck: worker
-      boss (stuck) needed 7
-    circular wait: boss, worker
-      boss waits for done >= 7 from worker
-      worker waits for jobs >= 10 from boss
-    """
-}
-
-fn failing_source(releases: Bool) -> Plan {
-  var plan = gated_plan()
-  raw = plan.add_counter("raw")
-  parsed = plan.add_counter("parsed")
-  stored = plan.add_counter("stored")
-  var script: List<Step> = [:advance(raw, 7), doomed()]
-  if releases { script.insert(1, :release(raw)) }
-  plan.add_task("source", script)
-  plan.add_task("parse", [:stream(batches(raw, 5), [:forward(parsed)])])
-  plan.add_task("store", [:stream(batches(parsed, 2), [:forward(stored)])])
-  plan
-}
-
-test "a broken stream has its full batches handled, and then breaks the next" {
-  run = run_in_any_turns(failing_source(releases: false))
-  expect run.outcomes.items == [:failed, :failed, :failed] and run.values.items == [0, 7, 5, 4]
-  expect run.explanation() == """
-    gate stopped at 0, because no task advances it
-      source (failed) needed 1
-    raw stopped at 7, because its producers have all exited: source (failed)
-      parse (failed) needed 10, or a clean end
-    parsed stopped at 5, because its producers have all exited: parse (failed)
-      store (failed) needed 6, or a clean end
-    """
-}
-
-test "a producer that fails after its release doesn't break the stream" {
-  run = run_in_any_turns(failing_source(releases: true))
-  expect run.outcomes.items == [:failed, :finished, :finished] and run.values.items == [0, 7, 7, 7]
-}
-
-test "one failed producer breaks a stream, even if another closes it after a full batch" {
-  var plan = gated_plan()
-  made = plan.add_counter("made")
-  plan.add_task("bad", [doomed(), :advance(made, 1)])
-  plan.add_task("good", [:repeat(10, [:advance(made, 1)]), :release(made)])
-  plan.add_task("reader", [:stream(batches(made, 5), [])])
-  expect run_in_any_turns(plan).explanation() == """
-    gate stopped at 0, because no task advances it
-      bad (failed) needed 1
-    made stopped at 10, because its producers are done with it: bad (failed), good (released)
-      reader (failed) needed 15, or a clean end
-    """
 }
 
 test "a body has its own round, and may forward inside a repeat" {
