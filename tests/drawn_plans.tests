@@ -1,6 +1,7 @@
 // Draws random plans, all of whose scripts are accepted.
 import eventcount { Base, Batches, CounterId, Goal, Plan, SequencerId, Step, at_round }
 import random { Rng }
+import ./drawn_blocks { Enclosure, with_blocks }
 import ./helpers { doomed }
 import ./plain_scripts { has_advance }
 
@@ -104,45 +105,34 @@ fn add_releases(edit rng: Rng, edit script: List<Step>) {
   }
 }
 
-// Puts some runs of steps in blocks, at any depth, and keeps their order. Some bodies get a wait
+// The block keeps its steps' order, and often has a release in its cleanup. Some bodies get a wait
 // that fails, at once or in a later round.
-fn with_blocks(edit rng: Rng, steps: [Step], is_in_loop: Bool) -> List<Step> {
-  var script = steps.map(step => match step {
-    :repeat(times, body) => Step.repeat(times, with_blocks(edit rng, body, is_in_loop: true))
-    :stream(batches, body) => Step.stream(batches, with_blocks(edit rng, body, is_in_loop: true))
-    else => step
-  })
-
-  for _ in 0..rng.below(4) {
-    var end = rng.below(script.size + 1)
-    if rng.below(2) == 0 {
-      end = script.find_where(step => step is :release(_)) else script.size
-    }
-
-    start = rng.below(end + 1)
-    var body = copy script[start..end], cleanup = List<Step>()
-    while script.get(end) is some(:advance(_, _) | :forward(_) | :release(_)) and rng.below(5) > 0 {
-      cleanup.push(script[end])
-      end += 1
-    }
-
-    if rng.below(2) == 0 { cleanup.push(:advance(tidied, 1)) }
-    if rng.below(6) == 0 {
-      wait = if is_in_loop {
-        Step.wait_all([at_round(gate, offset: -rng.below(3))])
-      } else {
-        doomed(gate)
-      }
-
-      position = rng.below(body.size + 1)
-      body.insert(position, wait)
-    }
-
-    script.remove_range(start, end)
-    script.insert(start, :block(body, cleanup))
+fn runnable_block(edit rng: Rng, script: [Step], is_in_loop: Bool) -> Enclosure {
+  var end = rng.below(script.size + 1)
+  if rng.below(2) == 0 {
+    end = script.find_where(step => step is :release(_)) else script.size
   }
 
-  script
+  start = rng.below(end + 1)
+  var body = copy script[start..end], cleanup = List<Step>()
+  while script.get(end) is some(:advance(_, _) | :forward(_) | :release(_)) and rng.below(5) > 0 {
+    cleanup.push(script[end])
+    end += 1
+  }
+
+  if rng.below(2) == 0 { cleanup.push(:advance(tidied, 1)) }
+  if rng.below(6) == 0 {
+    wait = if is_in_loop {
+      Step.wait_all([at_round(gate, offset: -rng.below(3))])
+    } else {
+      doomed(gate)
+    }
+
+    position = rng.below(body.size + 1)
+    body.insert(position, wait)
+  }
+
+  Enclosure { start, end, block: :block(body, cleanup) }
 }
 
 // Returns the plan, and its tasks' scripts.
@@ -161,7 +151,10 @@ pub fn random_plan(seed: u64, has_blocks: Bool) -> (Plan, List<List<Step>>) {
     if has_streams { give_role(edit rng, edit steps, is_source, shared_size) }
     steps = opening + steps
     if has_releases { add_releases(edit rng, edit steps) }
-    if has_blocks { steps = with_blocks(edit rng, steps, is_in_loop: false) }
+    if has_blocks {
+      steps = with_blocks(edit rng, steps, most: 3, runnable_block)
+    }
+
     plan.add_task("task {i}", steps)
     scripts.push(steps)
   }

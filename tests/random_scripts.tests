@@ -2,6 +2,7 @@
 // whatever it accepts runs to an end.
 import eventcount { Batches, CounterId, Options, Plan, SequencerId, Step }
 import random { Rng }
+import ./drawn_blocks { Enclosure, with_blocks }
 
 const counter_count = 4
 const sequencer_count = 3
@@ -32,26 +33,13 @@ fn random_steps(edit rng: Rng, depth: Int, is_in_stream: Bool) -> List<Step> {
   steps
 }
 
-// Puts some runs of steps in blocks, at any depth, and keeps their order. Most cleanups stop short
-// of a step that they can't hold.
-fn with_blocks(edit rng: Rng, steps: [Step]) -> List<Step> {
-  var script = steps.map(step => match step {
-    :repeat(times, body) => Step.repeat(times, with_blocks(edit rng, body))
-    :stream(batches, body) => Step.stream(batches, with_blocks(edit rng, body))
-    else => step
-  })
-
-  for _ in 0..rng.below(3) {
-    start = rng.below(script.size + 1)
-    middle = start + rng.below(script.size - start + 1)
-    var end = middle
-    while script.get(end) is some(step) and (suits_cleanup(step) or rng.below(10) == 0) { end += 1 }
-    block = Step.block(script[start..middle], script[middle..end])
-    script.remove_range(start, end)
-    script.insert(start, block)
-  }
-
-  script
+// The block keeps its steps' order. Most cleanups stop short of a step that they can't hold.
+fn careless_block(edit rng: Rng, script: [Step], _is_in_loop: Bool) -> Enclosure {
+  start = rng.below(script.size + 1)
+  middle = start + rng.below(script.size - start + 1)
+  var end = middle
+  while script.get(end) is some(step) and (suits_cleanup(step) or rng.below(10) == 0) { end += 1 }
+  Enclosure { start, end, block: :block(script[start..middle], script[middle..end]) }
 }
 
 fn suits_cleanup(step: Step) -> Bool { step is :advance(_, _) | :forward(_) | :release(_) }
@@ -125,7 +113,10 @@ test "a script is refused exactly when it breaks a rule, and the rest run to an 
   has_blocks = each(false, true)
   for _ in 0..12 {
     var script = random_steps(edit rng, depth: 0, is_in_stream: false)
-    if has_blocks { script = with_blocks(edit rng, script) }
+    if has_blocks {
+      script = with_blocks(edit rng, script, most: 2, careless_block)
+    }
+
     own = flattened(script)
     whole = accepted + own
     if List.filled_by(own.size, i => is_misplaced(own, i)).has(true)
