@@ -5,6 +5,7 @@
 
 pub module
 
+import ./code { Code }
 import ./kernel
 import ./report
 import ./scheduler
@@ -36,9 +37,9 @@ pub type Shortfall = report.Shortfall
 pub type Unreached = report.Unreached
 
 // Tasks, their scripts and what they share. The names are only used in a report's text.
-pub type Plan { code: script.Code, names: Names }
+pub type Plan { code: Code, names: Names }
 
-pub fn Plan.new() -> Plan { Plan { code: script.Code(), names: Names {} } }
+pub fn Plan.new() -> Plan { Plan { code: Code(), names: Names {} } }
 
 // Adds a counter at 0. Its producers are the tasks whose scripts advance it or forward to it.
 pub fn Plan.add_counter(edit self, name: Str) -> CounterId {

@@ -1,9 +1,9 @@
 // Runs compiled scripts on a kernel, in turns, until no task can run.
 
+import ./code { CleanupId, Code, LoopOp, Register, StreamLoop, WaitOp }
 import ./diagnosis
 import ./kernel { Count, CounterId, Kernel, SequencerId, TaskId, Threshold }
 import ./report { Action, Event, Names, Outcome, Report, Shortfall, Unreached }
-import ./script { CleanupId, Code, LoopOp, Register, StreamLoop, WaitOp }
 
 pub type TurnLength = Int where it >= 1
 
