@@ -3,6 +3,15 @@
 
 part of code
 
+pub fn Code.add_task(edit self, script: [Step]) -> TaskId {
+  task = TaskId(@starts.items.size)
+  @starts.push(u32(@ops.size))
+  var scope = Scope { task }
+  @compile(script, edit scope)
+  @ops.push(:exit)
+  task
+}
+
 // What a step can refer to.
 type Scope {
   task: TaskId,

@@ -5,7 +5,9 @@
 
 pub module
 
+import ./checks { check_script }
 import ./code { Code }
+import ./feeds { Feeds }
 import ./kernel
 import ./report
 import ./scheduler
@@ -37,13 +39,14 @@ pub type Shortfall = report.Shortfall
 pub type Unreached = report.Unreached
 
 // Tasks, their scripts and what they share. The names are only used in a report's text.
-pub type Plan { code: Code, names: Names }
+pub type Plan { code: Code, feeds: Feeds, names: Names }
 
-pub fn Plan.new() -> Plan { Plan { code: Code(), names: Names {} } }
+pub fn Plan.new() -> Plan { Plan { code: Code(), feeds: Feeds(), names: Names {} } }
 
 // Adds a counter at 0. Its producers are the tasks whose scripts advance it or forward to it.
 pub fn Plan.add_counter(edit self, name: Str) -> CounterId {
   @names.counters.push(name)
+  @feeds.add_counter()
   @code.add_counter()
 }
 
@@ -59,9 +62,10 @@ pub fn Plan.add_sequencer(edit self, name: Str) -> SequencerId {
 pub fn Plan.add_task(edit self, name: Str, steps: [Step]) -> ignorable TaskId fails ScriptError {
   claim if fails { identical(self, old self) }
 
-  task = @code.add_task(steps)
+  new_feeds = check_script(steps, @code, @feeds)
+  @feeds.accept(new_feeds)
   @names.tasks.push(name)
-  task
+  @code.add_task(steps)
 }
 
 // Gives the tasks turns, starting in the order that they were added, until none can run. A task
