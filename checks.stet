@@ -1,18 +1,18 @@
 // Decides whether a plan refuses a script, and why. Nothing here changes the plan.
 
 import ./code { Code, SequencerUse }
-import ./feeds { Draft, Feeds }
+import ./feeds { Changes, Draft, Feeds }
 import ./kernel { CounterId, SequencerId }
 import ./script { Batches, ScriptError, Step }
 
-// Returns the feeds that the script would add. The order of these checks decides which reason is
+// Returns how the script would change the feeds. The order of these checks decides which reason is
 // given for a script with several faults.
-pub fn check_script(script: [Step], code: Code, feeds: Feeds) -> Draft fails ScriptError {
+pub fn check_script(script: [Step], code: Code, feeds: Feeds) -> Changes fails ScriptError {
   var checker = Checker { code }
   checker.check_shares(script)
   checker.check_steps(script, :top)
   if checker.has_release { check_releases(script) }
-  if checker.has_stream { check_feeds(script, feeds) } else { Draft() }
+  if checker.has_stream { check_feeds(script, feeds) } else { Changes() }
 }
 
 // A script's steps that are in no loop, in order. A block counts as its body followed by its
@@ -163,16 +163,16 @@ fn check_releases(script: [Step]) fails ScriptError {
   }
 }
 
-fn check_feeds(script: [Step], feeds: Feeds) -> Draft fails ScriptError {
-  var draft = Draft()
+fn check_feeds(script: [Step], feeds: Feeds) -> Changes fails ScriptError {
+  var draft = Draft(feeds)
   for step in steps_outside_loops(script) {
     :stream(batches, _) = step else continue
-    if not draft.add_loop(feeds, batches.counter, outputs_of(step)) {
+    draft.add_loop(batches.counter, outputs_of(step)) catch _ {
       fail :feeds_itself(batches.counter)
     }
   }
 
-  draft
+  draft.into_changes()
 }
 
 // The counters that a step advances, even in a loop that never runs.

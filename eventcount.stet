@@ -62,8 +62,8 @@ pub fn Plan.add_sequencer(edit self, name: Str) -> SequencerId {
 pub fn Plan.add_task(edit self, name: Str, steps: [Step]) -> ignorable TaskId fails ScriptError {
   claim if fails { identical(self, old self) }
 
-  new_feeds = check_script(steps, @code, @feeds)
-  @feeds.accept(new_feeds)
+  changes = check_script(steps, @code, @feeds)
+  @feeds.accept(changes)
   @names.tasks.push(name)
   @code.add_task(steps)
 }

@@ -4,8 +4,9 @@
 // The counters are kept in a line, each before all that it feeds. So a new feed that goes along the
 // line can't close a circle, and only one that goes against it needs a search.
 
+part lineup
+
 import ./kernel { CounterId }
-import ./lineup { Lineup, Moves, Rank }
 
 type Direction = downstream | upstream
 
@@ -23,64 +24,89 @@ fn Links.neighbors(self, counter: CounterId, direction: Direction) -> read Set<C
   if direction == :downstream { @downstream.get(counter) } else { @upstream.get(counter) }
 }
 
-pub type Feeds { links: Links = Links {}, lineup: Lineup = Lineup() }
+// The feeds of the scripts that a plan has accepted.
+pub type Feeds { links: Links = Links {}, lineup: Lineup = Lineup {} }
 
-// What one script would add to a plan's feeds, if it's accepted.
-pub type Draft { links: Links = Links {}, moves: Moves = Moves() }
+// The links that one script would add, and the new places of the counters that it would move.
+pub type Changes { links: Links = Links {}, places: Map<CounterId?, Place> = Map() }
+
+// The feeds as they would be with one more script. A draft only reads what's settled, so a script
+// that's refused changes nothing.
+pub type Draft { settled: read Feeds, changes: Changes = Changes {} }
+
+// Some feeds would lead from a counter back to itself.
+pub data Circle {}
 
 pub fn Feeds.new() -> Feeds { Feeds {} }
 
-pub fn Draft.new() -> Draft { Draft {} }
-
 pub fn Feeds.add_counter(edit self) { @lineup.add_counter() }
 
-// The feeds must not have changed since the draft was begun.
-pub fn Feeds.accept(edit self, draft: Draft) {
-  @lineup.apply(draft.moves)
-  for input, outputs in draft.links.downstream {
+// The feeds must not have changed since the changes were drafted.
+pub fn Feeds.accept(edit self, changes: Changes) {
+  for counter, place in changes.places { @lineup.place(counter) = place }
+  for input, outputs in changes.links.downstream {
     for output in outputs { @links.add(input, output) }
   }
 }
 
-// Adds a stream loop's feeds to the draft. Returns false instead if they'd close a circle.
-pub fn Draft.add_loop(edit self, feeds: Feeds, input: CounterId, outputs: [CounterId]) -> Bool {
-  if outputs.has(input) { return false }
-  input_rank = @rank(feeds, input)
-  early = outputs.filter(output => @rank(feeds, output) < input_rank)
-  if early.size > 0 and not @reorder(feeds, input, early) { return false }
-  for output in outputs { @links.add(input, output) }
-  true
+pub fn Changes.new() -> Changes { Changes {} }
+
+pub fn Draft.new(settled: Feeds) -> Draft { Draft { settled } }
+
+pub fn Draft.into_changes(take self) -> Changes { take @changes }
+
+// Adds a stream loop's feeds. If they'd close a circle, the draft is left as it was.
+pub fn Draft.add_loop(edit self, input: CounterId, outputs: [CounterId]) fails Circle {
+  if outputs.has(input) { fail Circle {} }
+  input_rank = @rank(input)
+  early = outputs.filter(output => @rank(output) < input_rank)
+  if early.size > 0 { @reorder(input, early) }
+  for output in outputs { @changes.links.add(input, output) }
 }
 
-fn Draft.rank(self, feeds: Feeds, counter: CounterId) -> Rank { @moves.rank(feeds.lineup, counter) }
+fn Draft.neighbor_count(self, counter: CounterId, direction: Direction) -> Int {
+  settled = @settled.links.neighbors(counter, direction)?.size else 0
+  added = @changes.links.neighbors(counter, direction)?.size else 0
+  settled + added
+}
 
-// Moves counters until the input is before the outputs, or returns false if one of them feeds it.
+fn Draft.for_each_neighbor<E>(
+  self,
+  counter: CounterId,
+  direction: Direction,
+  visit: fn(CounterId) fails E,
+) fails E {
+  if @settled.links.neighbors(counter, direction) is some(settled) {
+    for neighbor in settled { visit(neighbor) }
+  }
+
+  if @changes.links.neighbors(counter, direction) is some(added) {
+    for neighbor in added { visit(neighbor) }
+  }
+}
+
+// Moves counters until the input is before the outputs, or fails if one of them feeds it.
 //
 // It searches downstream from the outputs and upstream from the input, each in the line's order,
 // until the two meet, pass each other, or one runs out. The side that will have followed fewer
 // links goes next. So a search that follows n links puts about n² pairs of links on a common path
 // for the first time, and all the searches for m links follow at most about m√m. This is the
 // two-way search of Haeupler, Kavitha, Mathew, Sen and Tarjan.
-fn Draft.reorder(edit self, feeds: Feeds, input: CounterId, outputs: [CounterId]) -> Bool {
+fn Draft.reorder(edit self, input: CounterId, outputs: [CounterId]) fails Circle {
   var down = Search { direction: :downstream }, up = Search { direction: :upstream }
-  for output in outputs { down.reach(feeds, self, output) }
-  up.reach(feeds, self, input)
-  while down.next() is some(low)
-      and up.next() is some(high)
-      and @rank(feeds, low) < @rank(feeds, high) {
-    has_met = if down.cost_with(feeds, self, low) <= up.cost_with(feeds, self, high) {
-      down.visit_next(feeds, self, other: up)
+  for output in outputs { down.reach(self, output) }
+  up.reach(self, input)
+  while down.next() is some(low) and up.next() is some(high) and @rank(low) < @rank(high) {
+    if down.cost_with(self, low) <= up.cost_with(self, high) {
+      down.visit_next(self, other: up)
     } else {
-      up.visit_next(feeds, self, other: down)
+      up.visit_next(self, other: down)
     }
-
-    if has_met { return false }
   }
 
   // Each side goes as far as it can, which makes it less likely to be in a later feed's way.
-  @moves.put_after(feeds.lineup, up.visited.reversed(), up.next())
-  @moves.put_before(feeds.lineup, down.visited, down.next())
-  true
+  @put_after(up.visited.reversed(), up.next())
+  @put_before(down.visited, down.next())
 }
 
 // One side of a search.
@@ -99,43 +125,28 @@ fn is_nearer(a: Reached, b: Reached) -> Bool { a.distance < b.distance }
 
 fn Search.next(self) -> CounterId? { @frontier.peek()?.counter }
 
-fn Search.reach(edit self, feeds: Feeds, draft: Draft, counter: CounterId) {
+fn Search.reach(edit self, draft: Draft, counter: CounterId) {
   if not @reached.add(counter) { return }
-  rank = draft.rank(feeds, counter)
+  rank = draft.rank(counter)
   @frontier.push(
     Reached { counter, distance: if @direction == :downstream { rank } else { -rank } },
     is_nearer,
   )
 }
 
-fn Search.cost_with(self, feeds: Feeds, draft: Draft, counter: CounterId) -> Int {
-  settled = feeds.links.neighbors(counter, @direction)?.size else 0
-  drafted = draft.links.neighbors(counter, @direction)?.size else 0
-  @cost + 1 + settled + drafted
+// What its cost would be once it had visited a counter.
+fn Search.cost_with(self, draft: Draft, counter: CounterId) -> Int {
+  @cost + 1 + draft.neighbor_count(counter, @direction)
 }
 
-// Returns whether it met the other side.
-fn Search.visit_next(edit self, feeds: Feeds, draft: Draft, other: Search) -> Bool {
+// Fails if it meets the other side.
+fn Search.visit_next(edit self, draft: Draft, other: Search) fails Circle {
   counter = @frontier.pop(is_nearer)?.counter else panic("the search hasn't run out")
-  @cost = @cost_with(feeds, draft, counter)
   @visited.push(counter)
-  @follow(feeds.links, counter, feeds, draft, other)
-    or @follow(draft.links, counter, feeds, draft, other)
-}
-
-fn Search.follow(
-  edit self,
-  links: Links,
-  counter: CounterId,
-  feeds: Feeds,
-  draft: Draft,
-  other: Search,
-) -> Bool {
-  neighbors = links.neighbors(counter, @direction) else return false
-  for neighbor in neighbors {
-    if other.reached.has(neighbor) { return true }
-    @reach(feeds, draft, neighbor)
-  }
-
-  false
+  @cost += 1
+  draft.for_each_neighbor(counter, @direction, neighbor => {
+    if other.reached.has(neighbor) { fail Circle {} }
+    @reach(draft, neighbor)
+    @cost += 1
+  })
 }

@@ -24,19 +24,23 @@ test "a circle is found exactly when an output already feeds the input" (seed: u
       counters += 1
     }
 
-    var draft = Draft(), pairs = copy accepted
+    var draft = Draft(feeds), pairs = copy accepted
     for _ in 0..1 + rng.below(4) {
       input = CounterId(rng.below(counters))
       size = rng.below(3)
       outputs = List.filled_by(size, _ => CounterId(rng.below(counters)))
-      is_circle = outputs.any(output => is_fed_by(pairs, input, source: output))
-      expect draft.add_loop(feeds, input, outputs) == not is_circle
-      if not is_circle { pairs.append(outputs.map(output => (input, output))) }
-      expect pairs.all(((from, to)) => draft.rank(feeds, from) < draft.rank(feeds, to))
+      if outputs.any(output => is_fed_by(pairs, input, source: output)) {
+        expect draft.add_loop(input, outputs) fails Circle {}
+      } else {
+        expect draft.add_loop(input, outputs) succeeds
+        pairs.append(outputs.map(output => (input, output)))
+      }
+
+      expect pairs.all(((from, to)) => draft.rank(from) < draft.rank(to))
     }
 
     if rng.below(3) > 0 {
-      feeds.accept(draft)
+      feeds.accept(draft.into_changes())
       accepted = pairs
     }
   }
