@@ -1,10 +1,14 @@
 // A plan's counters in a line, where they can be moved about, and where their ranks say at once
 // which of two comes first. It's Dietz and Sleator's order-maintenance list, so a move takes
-// logarithmic time on average.
+// logarithmic time on average. Only a draft moves them.
 
 part of feeds
 
 // Ranks rise along the line, and leave gaps for counters that are moved between them.
+//
+// A rank can't overflow. It either lies between two others, or goes past an end of the line by one
+// stride for each counter that's being placed. So it would take some 2^62 placings, which is
+// centuries of work, for the difference between two ranks not to fit.
 type Rank = i128
 
 // The gap that's left at either end of the line.
@@ -56,17 +60,39 @@ fn Draft.link(edit self, previous: CounterId?, next: CounterId?) {
   @changes.places.get_or_insert(next, @settled.lineup.place(next)).previous = previous
 }
 
-// If the gap is too small, the counters that follow it are spread out along with the new ones, as
-// far as it takes for n of them to be at least n apart.
 fn Draft.insert(edit self, counters: [CounterId], after: CounterId?) {
   if counters.is_empty() { return }
-  var run = copy counters, next = @place(after).next
-  var rank = @place(after).rank, gap = stride
-  if after is none { rank = @place(next).rank - stride * (run.size + 1) }
+  stretch = @find_room(counters, after)
+  @link(stretch.previous, stretch.counters.first())
+  @spread(stretch)
+  @link(stretch.counters.last(), stretch.next)
+}
+
+// Some counters that are to lie between two others. Their ranks rise from `floor`, `gap` at a time.
+type Stretch {
+  counters: List<CounterId>,
+  previous: CounterId?,
+  next: CounterId?,
+  floor: Rank,
+  gap: Rank,
+}
+
+// If there's too little room for the new counters, the stretch takes in those that follow them, as
+// far as it takes for n of them to be at least n apart. At either end of the line, there's always
+// room.
+fn Draft.find_room(self, counters: [CounterId], after: CounterId?) -> Stretch {
+  var run = copy counters, next = @place(after).next, gap = stride
+  floor = if after is none {
+    @place(next).rank - stride * (run.size + 1)
+  } else {
+    @place(after).rank
+  }
+
   while next is some(counter) {
     place = @place(counter)
-    if place.rank - rank >= Rank(run.size + 1) * (run.size + 1) {
-      gap = (place.rank - rank) / (run.size + 1)
+    gaps = Rank(run.size + 1)
+    if place.rank - floor >= gaps * gaps {
+      gap = (place.rank - floor) / gaps
       break
     }
 
@@ -74,15 +100,18 @@ fn Draft.insert(edit self, counters: [CounterId], after: CounterId?) {
     next = place.next
   }
 
-  @link(after, run[0])
-  for i, counter in run {
-    rank += gap
+  Stretch { counters: run, previous: after, next, floor, gap }
+}
+
+// Gives each of a stretch's counters its new place.
+fn Draft.spread(edit self, stretch: Stretch) {
+  var rank = stretch.floor
+  for i, counter in stretch.counters {
+    rank += stretch.gap
     @changes.places[counter] = Place {
       rank,
-      previous: run.get(i - 1) else after,
-      next: run.get(i + 1) else next,
+      previous: stretch.counters.get(i - 1) else stretch.previous,
+      next: stretch.counters.get(i + 1) else stretch.next,
     }
   }
-
-  @link(run.last(), next)
 }
