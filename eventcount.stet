@@ -10,6 +10,7 @@ import ./code { Code }
 import ./feeds { Feeds }
 import ./kernel
 import ./report
+import ./reporting { report_on }
 import ./scheduler
 import ./script
 
@@ -71,7 +72,7 @@ pub fn Plan.add_task(edit self, name: Str, steps: [Step]) -> ignorable TaskId fa
 // Gives the tasks turns, starting in the order that they were added, until none can run. A task
 // that's woken goes to the back of the line.
 pub fn Plan.run(self, options: Options = Options {}) -> Report fails Overflow {
-  scheduler.run(@code, @names, options)
+  report_on(scheduler.run(@code, options), @code, @names)
 }
 
 // The goal that a counter is at least `count`.

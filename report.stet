@@ -125,19 +125,25 @@ fn Report.cause_text(self, shortfall: Shortfall) -> Text {
     :no_producer => "no task advances it"
     :producers_exited(tasks) =>
       "its producers have all exited: {tasks.map(task => @task_with_outcome(task)).join(", ")}"
-    :producers_done(former) => {
-      late = Set.of(shortfall.failed_then_released)
-      texts = former.map(each => @former_producer_text(each, failed_first: late.has(each.task)))
-      "its producers are done with it: {texts.join(", ")}"
-    }
+    :producers_done(former) =>
+      "its producers are done with it: {@former_producer_list(former, shortfall)}"
     :producers_waiting(tasks) => "its remaining producers are stuck: {@task_list(tasks)}"
   }
 }
 
-fn Report.former_producer_text(self, producer: FormerProducer, failed_first: Bool) -> Text {
-  if not producer.has_released { return @task_with_outcome(producer.task) }
-  name = @names.tasks[producer.task]
-  if failed_first { "{name} (failed, then released)" } else { "{name} (released)" }
+fn Report.former_producer_list(self, former: [FormerProducer], shortfall: Shortfall) -> Text {
+  failed_then_released = Set.of(shortfall.failed_then_released)
+  texts = former.map(producer => {
+    if not producer.has_released { return @task_with_outcome(producer.task) }
+    name = @names.tasks[producer.task]
+    if failed_then_released.has(producer.task) {
+      "{name} (failed, then released)"
+    } else {
+      "{name} (released)"
+    }
+  })
+
+  texts.join(", ")
 }
 
 fn Report.circular_wait_lines(self, circle: CircularWait) -> List<Text> {

@@ -1,9 +1,8 @@
 // Runs compiled scripts on a kernel, in turns, until no task can run.
 
-import ./code { CleanupId, Code, LoopOp, Register, StreamLoop, WaitOp }
-import ./diagnosis
+import ./code { BoundGoal, CleanupId, Code, LoopOp, Register, StreamLoop, WaitOp }
 import ./kernel { Count, CounterId, Kernel, SequencerId, TaskId, Threshold }
-import ./report { Action, Event, Names, Outcome, Report, Shortfall, Unreached }
+import ./report { Action, Event, Outcome }
 
 pub type TurnLength = Int where it >= 1
 
@@ -29,9 +28,9 @@ type Progress { next_op: u32, failed_op: u32? = none }
 
 fn Progress.has_failed(self) -> Bool { @failed_op is not none }
 
-type Scheduler {
+pub type Scheduler {
   options: Options,
-  kernel: Kernel,
+  pub readonly kernel: Kernel,
   progress: SideTable<TaskId, Progress>,
   registers: List<Count>,
   ready: Deque<TaskId>,
@@ -45,10 +44,11 @@ type Scheduler {
   thresholds: List<Threshold> = [],
 }
 
-pub fn run(code: Code, names: Names, options: Options) -> Report fails Overflow {
+// Returns the scheduler as the run left it.
+pub fn run(code: Code, options: Options) -> Scheduler fails Overflow {
   var scheduler = Scheduler(code, options)
   while scheduler.ready.pop_front() is some(task) { scheduler.give_turn(code, task) }
-  scheduler.into_report(code, names)
+  scheduler
 }
 
 fn Scheduler.new(code: Code, options: Options) -> Scheduler {
@@ -180,8 +180,7 @@ fn Scheduler.fail_wait(edit self, code: Code, task: TaskId) {
 fn Scheduler.come_to_clean_end(edit self, code: Code, task: TaskId) -> Bool {
   wait = @last_wait(code, task)
   id = wait.stream else return false
-  last_item =
-    code.goals[wait.first].threshold(@registers) else panic("it fitted when the wait began")
+  last_item = @recall(code.goals[wait.first])
   counter = last_item.counter
   if not @has_ended_cleanly(counter) { return false }
 
@@ -198,29 +197,18 @@ fn Scheduler.come_to_clean_end(edit self, code: Code, task: TaskId) -> Bool {
 fn Scheduler.has_ended_cleanly(edit self, counter: CounterId) -> Bool {
   if @is_clean.get(counter) is some(known) { return known }
   producers = @kernel.producers(counter)
-  is_clean =
-    producers.size > 0 and not producers.any(task => @failed_before_releasing(task, counter))
+  is_clean = producers.size > 0 and producers.all(task => @breach(task, counter) is none)
   @is_clean[counter] = is_clean
   is_clean
-}
-
-fn Scheduler.failed_before_releasing(self, task: TaskId, counter: CounterId) -> Bool {
-  @progress[task].has_failed()
-    and (not @kernel.has_released(task, counter) or @late_releases.has((task, counter)))
-}
-
-// The wait that a task is in, or that has failed.
-fn Scheduler.last_wait(self, code: Code, task: TaskId) -> WaitOp {
-  op = @progress[task].failed_op else (@progress[task].next_op - 1)
-  :wait(wait) = code.ops[op] else panic("the task failed at a wait, or its latest step was one")
-  wait
 }
 
 fn Scheduler.record(edit self, task: TaskId, take action: Action) {
   if @options.keeps_schedule { @schedule.push(Event { task, action }) }
 }
 
-fn Scheduler.outcome(self, task: TaskId) -> Outcome {
+pub fn Scheduler.into_schedule(take self) -> List<Event> { take @schedule }
+
+pub fn Scheduler.outcome(self, task: TaskId) -> Outcome {
   match @kernel.status(task) {
     :exited => if @progress[task].has_failed() { :failed } else { :finished }
     :waiting(_) => :stuck
@@ -228,52 +216,25 @@ fn Scheduler.outcome(self, task: TaskId) -> Outcome {
   }
 }
 
-// The thresholds that were never met, of the wait that a task failed at or is stuck in. The task
-// has run nothing but cleanups since, so its registers are as they were then.
-fn Scheduler.unmet_thresholds(self, code: Code, task: TaskId) -> List<Threshold> {
-  if @outcome(task) is :finished { return [] }
-  wait = @last_wait(code, task)
-  code.goals[wait.first..wait.end]
-    .map(bound => bound.threshold(@registers) else panic("it fitted when the wait began"))
-    .filter(threshold => not @kernel.is_met(threshold))
+// The wait that a task is in, or that has failed.
+pub fn Scheduler.last_wait(self, code: Code, task: TaskId) -> WaitOp {
+  op = @progress[task].failed_op else (@progress[task].next_op - 1)
+  :wait(wait) = code.ops[op] else panic("the task failed at a wait, or its latest step was one")
+  wait
 }
 
-fn Scheduler.shortfalls(self, code: Code) -> List<Shortfall> {
-  var by_counter = Map<CounterId, List<Unreached>>()
-  for i in 0..@kernel.task_count() {
-    task = TaskId(i)
-    for threshold in @unmet_thresholds(code, task) {
-      is_batch = @last_wait(code, task).stream is not none
-      by_counter.get_or_insert(threshold.counter, [])
-        .push(Unreached { task, count: threshold.count, is_batch })
-    }
-  }
-
-  var shortfalls = by_counter.map((counter, unreached) => {
-    cause = diagnosis.stall(@kernel, counter) else panic("no task is running after a run")
-    Shortfall {
-      counter,
-      cause,
-      scripted_total: code.supplies[counter].total,
-      unreached,
-      failed_then_released: @kernel.producers(counter)
-        .filter(task => @late_releases.has((task, counter))),
-    }
-  })
-
-  shortfalls.sort_by_int(shortfall => Int(shortfall.counter))
-  shortfalls
+// A threshold of the wait that a task is in, or that has failed. The task has run nothing but
+// cleanups since the wait began, so its registers are as they were then.
+pub fn Scheduler.recall(self, goal: BoundGoal) -> Threshold {
+  goal.threshold(@registers) else panic("it fitted when the wait began")
 }
 
-fn Scheduler.into_report(take self, code: Code, names: Names) -> Report {
-  outcomes = List.filled_by(@kernel.task_count(), i => @outcome(TaskId(i)))
-  values: List<Count> = List.filled_by(@kernel.counter_count(), i => @kernel.value(CounterId(i)))
-  Report {
-    names,
-    outcomes: SideTable { items: outcomes },
-    values: SideTable { items: values },
-    shortfalls: @shortfalls(code),
-    circular_waits: diagnosis.circular_waits(@kernel),
-    schedule: take @schedule,
-  }
+// A producer breaks a counter's stream by failing before it has released the counter.
+pub type Breach = failed | failed_then_released
+
+// Returns none if the producer hasn't failed, or released the counter first.
+pub fn Scheduler.breach(self, producer: TaskId, counter: CounterId) -> Breach? {
+  if not @progress[producer].has_failed() { return none }
+  if not @kernel.has_released(producer, counter) { return :failed }
+  if @late_releases.has((producer, counter)) { :failed_then_released } else { none }
 }
