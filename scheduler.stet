@@ -1,7 +1,7 @@
 // Runs compiled scripts on a kernel, in turns, until no task can run.
 
 import ./code { BoundGoal, CleanupId, Code, LoopOp, Register, StreamLoop, WaitOp }
-import ./kernel { Count, CounterId, Kernel, SequencerId, TaskId, Threshold }
+import ./kernel { Count, CounterId, Kernel, Mode, SequencerId, TaskId, Threshold, Verdict }
 import ./report { Action, Event, Outcome }
 
 pub type TurnLength = Int where it >= 1
@@ -27,6 +27,9 @@ Overflow is Shown {
 type Progress { next_op: u32, failed_op: u32? = none }
 
 fn Progress.has_failed(self) -> Bool { @failed_op is not none }
+
+// The op of the wait that a task has failed at, or else of the one that was its latest step.
+fn Progress.wait_op(self) -> u32 { @failed_op else (@next_op - 1) }
 
 pub type Scheduler {
   options: Options,
@@ -135,13 +138,8 @@ fn Scheduler.wait(edit self, code: Code, task: TaskId, wait: WaitOp) fails Overf
   }
 
   verdict = @kernel.wait(task, wait.mode, @thresholds) catch _ { panic("a ready task is running") }
-  if verdict == :failed {
-    if @come_to_clean_end(code, task) { return }
-    @fail_wait(code, task)
-  }
-
-  // `record` tests this too, but only after the thresholds have been copied.
-  if @options.keeps_schedule { @record(task, :waited(wait.mode, @thresholds, verdict)) }
+  if verdict == :failed { return @settle_failed_wait(code, task, had_blocked: false) }
+  @record_wait(task, wait.mode, verdict)
 }
 
 fn Scheduler.release(edit self, code: Code, task: TaskId, counter: CounterId) {
@@ -163,34 +161,33 @@ fn Scheduler.exit(edit self, code: Code, task: TaskId) {
 fn Scheduler.resume_failed(edit self, code: Code, waiters: [TaskId]) {
   for waiter in waiters {
     @ready.push_back(waiter)
-    if @come_to_clean_end(code, waiter) { continue }
-    @record(waiter, :wait_failed)
-    @fail_wait(code, waiter)
+    @settle_failed_wait(code, waiter, had_blocked: true)
   }
 }
 
-// The task's latest step was a wait, which has failed. It goes to its innermost cleanup, or exits.
-fn Scheduler.fail_wait(edit self, code: Code, task: TaskId) {
-  op = @progress[task].next_op - 1
-  @progress[task] = Progress { next_op: code.after_failure(op), failed_op: op }
+// The kernel has failed a task's wait. Unless that was for a batch of a stream that ended cleanly,
+// the task fails, and goes to its innermost cleanup or exits.
+fn Scheduler.settle_failed_wait(edit self, code: Code, task: TaskId, had_blocked: Bool) {
+  wait = @last_wait(code, task)
+  if wait.stream is some(stream) {
+    last_item = @recall(code.goals[wait.first])
+    if @has_ended_cleanly(last_item.counter) {
+      return @reach_end(task, code.streams[stream], last_item)
+    }
+  }
+
+  if had_blocked { @record(task, :wait_failed) } else { @record_wait(task, wait.mode, :failed) }
+  failed_op = @progress[task].wait_op()
+  @progress[task] = Progress { next_op: code.after_failure(failed_op), failed_op }
 }
 
-// The kernel has failed a task's wait. If that was for a batch of a stream that ended cleanly, this
-// has the task go on with the items that are left for it, and returns true.
-fn Scheduler.come_to_clean_end(edit self, code: Code, task: TaskId) -> Bool {
-  wait = @last_wait(code, task)
-  id = wait.stream else return false
-  last_item = @recall(code.goals[wait.first])
-  counter = last_item.counter
-  if not @has_ended_cleanly(counter) { return false }
-
-  // A batch may lie wholly past the end, and then it lacks all of its items.
-  stream = code.streams[id]
-  @registers[stream.missing] = min(last_item.count - @kernel.value(counter), stream.size)
+// Has a task go on with the items that are left of its batch. One that lies wholly past the end of
+// its stream lacks all of them.
+fn Scheduler.reach_end(edit self, task: TaskId, stream: StreamLoop, last_item: Threshold) {
+  @registers[stream.missing] = min(last_item.count - @kernel.value(last_item.counter), stream.size)
   items = @batch_items(stream)
   if items == 0 { @progress[task].next_op = stream.end }
-  @record(task, :reached_end(counter, items))
-  true
+  @record(task, :reached_end(last_item.counter, items))
 }
 
 // The counter has closed, so the answer can't change: each producer has released it or exited.
@@ -206,6 +203,11 @@ fn Scheduler.record(edit self, task: TaskId, take action: Action) {
   if @options.keeps_schedule { @schedule.push(Event { task, action }) }
 }
 
+fn Scheduler.record_wait(edit self, task: TaskId, mode: Mode, verdict: Verdict) {
+  // `record` tests this too, but only after the thresholds have been copied.
+  if @options.keeps_schedule { @record(task, :waited(mode, @thresholds, verdict)) }
+}
+
 pub fn Scheduler.into_schedule(take self) -> List<Event> { take @schedule }
 
 pub fn Scheduler.outcome(self, task: TaskId) -> Outcome {
@@ -218,8 +220,8 @@ pub fn Scheduler.outcome(self, task: TaskId) -> Outcome {
 
 // The wait that a task is in, or that has failed.
 pub fn Scheduler.last_wait(self, code: Code, task: TaskId) -> WaitOp {
-  op = @progress[task].failed_op else (@progress[task].next_op - 1)
-  :wait(wait) = code.ops[op] else panic("the task failed at a wait, or its latest step was one")
+  :wait(wait) =
+    code.ops[@progress[task].wait_op()] else panic("the task is at a wait, or failed at one")
   wait
 }
 
