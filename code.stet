@@ -17,6 +17,7 @@ pub data BoundGoal { goal: Goal, register: Register }
 
 // Returns none if the count doesn't fit in an Int.
 pub fn BoundGoal.threshold(self, registers: [Count]) -> Threshold? {
+  // A loop's register counts the rounds that are finished, so the current round is one more.
   base = i128(registers[@register]) + Int(@goal.base == :round)
   Threshold { counter: @goal.counter, count: try Int.of(base * @goal.scale + @goal.offset) }
 }
@@ -30,7 +31,7 @@ pub type CleanupId = index of Code.cleanups
 const no_cleanup = CleanupId(0)
 
 // The end of a `repeat` whose body begins at `start`. Its register counts the finished rounds.
-pub data LoopOp { times: Count, start: u32, rounds: Register }
+pub data RepeatOp { times: Count, start: u32, rounds: Register }
 
 pub type StreamId = index of Code.streams
 
@@ -48,7 +49,7 @@ pub type Op =
   | release(CounterId)
   | take_ticket(SequencerId, Register)
   | wait(WaitOp)
-  | end_round(LoopOp)
+  | end_repeat(RepeatOp)
   | forward(CounterId, StreamId)
   | end_batch(StreamId)
   | end_cleanup(CleanupId)  // A task that has failed goes on to this one, of the block around it.

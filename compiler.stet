@@ -105,7 +105,7 @@ fn Code.compile_repeat(edit self, times: Count, body: [Step], edit scope: Scope)
 
   // A body that never runs was still compiled, since its advances make the task a producer.
   if times == 0 { @ops.truncate(start) }
-  if @ops.size > start { @ops.push(:end_round(LoopOp { times, start, rounds })) }
+  if @ops.size > start { @ops.push(:end_repeat(RepeatOp { times, start, rounds })) }
 }
 
 fn Code.compile_stream(edit self, batches: Batches, body: [Step], edit scope: Scope) {

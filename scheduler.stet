@@ -1,6 +1,6 @@
 // Runs compiled scripts on a kernel, in turns, until no task can run.
 
-import ./code { BoundGoal, CleanupId, Code, LoopOp, Register, StreamLoop, WaitOp }
+import ./code { BoundGoal, CleanupId, Code, Register, RepeatOp, StreamLoop, WaitOp }
 import ./kernel { Count, CounterId, Kernel, Mode, SequencerId, TaskId, Threshold, Verdict }
 import ./report { Action, Event, Outcome }
 
@@ -76,15 +76,24 @@ fn Scheduler.give_turn(edit self, code: Code, task: TaskId) fails Overflow {
       :release(counter) => @release(code, task, counter)
       :take_ticket(sequencer, register) => @take_ticket(task, sequencer, register)
       :wait(wait) => @wait(code, task, wait)
-      :end_round(repeat) => @end_round(task, repeat)
       :forward(counter, stream) => @advance(task, counter, @batch_items(code.streams[stream]))
-      :end_batch(stream) => @end_batch(task, code.streams[stream])
-      :end_cleanup(outer) => @end_cleanup(code, task, outer)
       :exit => @exit(code, task)
+
+      // Going around a loop doesn't count as a step, and nor does leaving a block.
+      :end_repeat(repeat) => {
+        @end_repeat(task, repeat)
+        continue
+      }
+      :end_batch(stream) => {
+        @end_batch(task, code.streams[stream])
+        continue
+      }
+      :end_cleanup(outer) => {
+        @end_cleanup(code, task, outer)
+        continue
+      }
     }
 
-    // Going around a loop doesn't count as a step, and nor does leaving a block.
-    if op is :end_round(_) | :end_batch(_) | :end_cleanup(_) { continue }
     if @kernel.status(task) is not :running { return }
     steps_left -= 1
   }
@@ -92,7 +101,9 @@ fn Scheduler.give_turn(edit self, code: Code, task: TaskId) fails Overflow {
   @ready.push_back(task)
 }
 
-fn Scheduler.end_round(edit self, task: TaskId, repeat: LoopOp) {
+// The register isn't reset when a `repeat` is entered again, since its round carries on. So the
+// loop is over whenever the register comes to a multiple of `times`.
+fn Scheduler.end_repeat(edit self, task: TaskId, repeat: RepeatOp) {
   @registers[repeat.rounds] += 1
   if @registers[repeat.rounds] % repeat.times != 0 { @progress[task].next_op = repeat.start }
 }
