@@ -14,7 +14,8 @@
 Scripts:
 - Names are only labels, and needn't be unique.
 - A step counts as written, even if it's inside a `repeat` of 0 or advances by 0. An advance or a forward like that makes its task a producer, and any such step can get a script refused.
-- Each stream loop without a sequencer starts at the first batch, even if its task has read that counter before. Inside a `repeat` in its body, or in any stream loop's, the round is that `repeat`'s.
+- Each stream loop without a sequencer starts at the first batch, even if its task has read that counter before.
+- Inside a `repeat` in a stream loop's body, the round is that `repeat`'s.
 - A release and a forward are one step of a turn each. Leaving a stream loop isn't a step.
 - If a count doesn't fit in an Int, the run fails with an `Overflow` and has no report. That goes for one choice of a `wait_any` that's already met, and for a batch's last item even if the stream would have ended before it.
 - Loops and blocks are compiled by recursion, so `add_task` panics if they're nested some hundreds of thousands deep.

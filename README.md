@@ -1,11 +1,15 @@
 # eventcount
-A kernel for staged pipelines, in which one task often only has to wait until another has finished item fifty. Its only synchronization is *eventcounts*, which are counters that only rise, and *sequencers*, which hand out consecutive tickets. Tasks wait for any or all of several thresholds, or read a counter as a stream until it ends. A run returns its schedule, explains every count that couldn't be reached, and names the circular waits.
+This Stet package is for staged pipelines, in which one task often only has to wait until another has finished item fifty. You describe each task as a short script, and the package runs them all. It returns their schedule, explains every count that couldn't be reached, and names the tasks that wait on each other in a circle.
 
-It's a Stet package that uses no threads, clock or files, so the same plan always gives the same run. To add it to a program, where DIR is this folder:
+The tasks' only synchronization is *eventcounts*, which are counters that only rise, and *sequencers*, which hand out consecutive tickets. The package uses no threads, clock or files, so the same plan always gives the same run.
 
+## A first example
+In an empty folder, create a program and add this package to it. DIR stands for the folder that this page is in.
+
+    stet new . tool empty
     stet add DIR local/eventcount
 
-## Scripted tasks
+Replace src/main.stet with this plan of three stages, whose first stage stops one item short.
 ```stet
 import local/eventcount { Plan, at, at_round }
 
@@ -19,6 +23,11 @@ fn main() {
   Console.print(plan.run().explanation())
 }
 ```
+Then run it.
+
+    stet run src/main.stet
+
+It prints why the other two stages failed.
 ```text
 parsed stopped at 49, because its producers have all exited: parse (finished)
   store (failed) needed 50, but the scripts only add up to 49
@@ -26,9 +35,14 @@ stored stopped at 49, because its producers have all exited: store (failed)
   index (failed) needed 50
 ```
 
+A longer demo runs a pipeline that finishes, one that starves and one that deadlocks. To see it, run `stet run demo/main.stet` in this package's folder.
+
+## Scripts
+A `Plan` holds counters, sequencers and tasks. Each task has a script, which is a list of these steps, and exits when it comes to the end.
+
 | Step | What it does |
 |-|-|
-| `:advance(counter, amount)` | Raises a counter. A task that has this step is one of the counter's *producers* until it releases the counter or exits. |
+| `:advance(counter, amount)` | Raises a counter. A task whose script advances a counter, or forwards to it, is one of its *producers* until it releases the counter or exits. |
 | `:release(counter)` | Gives up a counter and carries on. Once every producer has released it or exited, a counter *closes*, and waits beyond its final value fail. |
 | `:take_ticket(sequencer)` | Takes the next ticket, counting from 0. |
 | `:wait_all(goals)`, `:wait_any(goals)` | Waits for all of the goals, or for one. If closed counters leave that impossible, the wait fails, and the task runs the cleanups of any blocks that it's in and exits. |
@@ -37,7 +51,7 @@ stored stopped at 49, because its producers have all exited: store (failed)
 | `:forward(counter)` | Anywhere in a stream loop's body, advances a counter by the number of items in the current batch. |
 | `:block(body, cleanup)` | Runs its body and then its cleanup, even if a wait in the body fails. See [Blocks](#blocks). |
 
-A goal is `at(counter, count)`, `at_round(counter)` or `at_ticket(counter, sequencer)`. The last two also take an `offset` and a `scale`. `at_ticket` means the latest ticket that the task took, so a script is refused unless it's sure to have one by then.
+A goal is `at(counter, count)`, `at_round(counter)` or `at_ticket(counter, sequencer)`. The last two also take an `offset` and a `scale`. `at_ticket` means the latest ticket that the task took from that sequencer.
 
 | To say | Write |
 |-|-|
@@ -45,11 +59,7 @@ A goal is `at(counter, count)`, `at_round(counter)` or `at_ticket(counter, seque
 | Take items ten at a time | `:wait_all([at_round(made, scale: 10)])` |
 | Take turns, first come first served | `:take_ticket(door), :wait_all([at_ticket(left, door)]), …, :advance(left, 1)` |
 
-Tasks take turns of one step each, and `Options` can make turns longer or leave out the schedule. A `Report` has the `schedule`, each task's entry in `outcomes`, each counter's in `values`, the `shortfalls` and the `circular_waits`. `schedule_text()` and `explanation()` put those in words.
-
-demo/main.stet runs a pipeline that finishes, one that starves and one that deadlocks:
-
-    stet build demo/main.stet -o tmp/demo && tmp/demo
+`Plan.run` gives the tasks turns of one step each, and `Options` can make turns longer or leave out the schedule. A `Report` has the `schedule`, each task's entry in `outcomes`, each counter's in `values`, the `shortfalls` and the `circular_waits`. `schedule_text()` and `explanation()` put those in words.
 
 ## Streams
 A stage needn't know how many items will come. Here two workers share 48 items in batches of 5, and one of them gets the last 3.
@@ -74,17 +84,6 @@ An explanation shows a producer that failed before it released a counter as `(fa
 
 An explanation doesn't say what the scripts add up to on that line, or for a counter that a stream loop's body advances. Such a counter's `scripted_total` is none.
 
-`add_task` refuses these scripts, where a forward counts as an advance:
-
-| The script | Its `ScriptError` |
-|-|-|
-| Releases a counter inside a loop, or twice | `release_in_loop`, `released_twice` |
-| Releases a counter with no earlier step that advances it, or with a later one | `release_before_advance`, `advance_after_release` |
-| Has a stream loop inside any loop, or a forward outside a stream loop | `stream_in_loop`, `forward_outside_stream` |
-| Has a goal after a stream loop, whose ticket is only taken in that loop's body, which may never run | `ticket_not_taken` |
-| Would have a stream feed itself, directly or through the plan's other stream loops | `feeds_itself` |
-| Would have one sequencer share out a stream, and also serve another counter, another batch size or a plain ticket | `sequencer_misused` |
-
 ## Blocks
 A block says what a task does on the way out, either way. Here bob fails during his turn, and still passes it on.
 ```stet
@@ -108,9 +107,32 @@ test "cy gets a turn" {
 ```
 If a wait fails anywhere in a body, the task skips the rest, runs the cleanup of each block that it's in, innermost first, and exits. Its outcome is still `failed`, and its wait is explained. A task that's stuck in a body doesn't run the cleanup, and nor does one that never came to the block. A release in a cleanup can't make a stream end cleanly once its task has failed.
 
-A body may hold any steps, and a cleanup only advances, forwards and releases. Either may be empty. `add_task` refuses anything else in a cleanup, with `wait_in_cleanup`, `ticket_in_cleanup`, `loop_in_cleanup` or `block_in_cleanup`.
+A body may hold any steps, and a cleanup only advances, forwards and releases. Either may be empty.
 
-Each step of a cleanup is one step of a turn, but entering or leaving a block isn't. A block isn't a loop, and has no round of its own. For who produces a counter, what the scripts add up to and the other refusals, it counts as its body followed by its cleanup.
+Each step of a cleanup is one step of a turn, but entering or leaving a block isn't. A block isn't a loop, and has no round of its own. For who produces a counter and what the scripts add up to, it counts as its body followed by its cleanup.
+
+## Scripts that are refused
+`add_task` fails with a `ScriptError` if a script does any of these things, and leaves the plan as it was. Here a forward counts as an advance, and a block counts as its body followed by its cleanup.
+
+| The error | What the script does |
+|-|-|
+| `unknown_counter` | It names a counter that the plan doesn't have. |
+| `unknown_sequencer` | It takes a ticket from, or shares a stream by, a sequencer that the plan doesn't have. |
+| `no_choices` | It has a `wait_any` of no goals, which could never be met. |
+| `round_outside_repeat` | It has a goal that uses the round, but is in neither a `repeat` nor a stream loop. |
+| `ticket_not_taken` | It has a goal that uses a ticket which the task isn't sure to have taken by then. A ticket that's taken in a stream loop's body, or in a `repeat` of 0, doesn't count after that loop, since the body may never run. |
+| `release_in_loop` | It releases a counter inside a loop. |
+| `released_twice` | It releases a counter twice. |
+| `release_before_advance` | It releases a counter that none of its earlier steps advances. |
+| `advance_after_release` | It advances a counter that it has released. |
+| `stream_in_loop` | It has a stream loop inside any other loop. |
+| `forward_outside_stream` | It has a forward outside a stream loop. |
+| `feeds_itself` | It would have a stream feed itself, directly or through the plan's other stream loops. One counter *feeds* another if a stream loop reads the first, and its body advances the second. |
+| `sequencer_misused` | It would have one sequencer share out a stream, and also serve another counter, another batch size or a plain ticket. |
+| `wait_in_cleanup` | It waits in a block's cleanup. |
+| `ticket_in_cleanup` | It takes a ticket in a cleanup. |
+| `loop_in_cleanup` | It has a `repeat` or a stream loop in a cleanup. |
+| `block_in_cleanup` | It has another block in a cleanup. |
 
 ## With a scheduler of your own
 The scripts run on a `Kernel`, which you can also drive yourself. `advance` returns the tasks that it woke, and `release` and `exit` return those whose waits they failed. The module `diagnosis` can be asked at any time.
@@ -139,15 +161,13 @@ A counter's producers are the tasks that you name for it, each until it releases
 Use an id only with the kernel or the plan that gave it out. Ids aren't reused, so a kernel keeps a small record of each task that has exited, of each release, and of each counter that has closed.
 
 ## Speed
-Each counter keeps its waiters in a heap, so each threshold takes logarithmic time to add, meet or withdraw, and an advance that meets none takes constant time. A queue gives back its memory as it empties.
+**Running a plan.** Each threshold takes logarithmic time to add, meet or withdraw, and an advance that meets none takes constant time. A counter gives back its waiters' memory as they leave. Eight stages pass on a million items in about half a second, or 30 ns a step. A million tasks take about a second to build and run, whether they queue for one lock, fail in a chain, wait in one great circle, share a stream, pass one along or each fail in a block.
 
-`diagnosis` starts afresh at each call, so ask it when work has stalled, and not after every step. `stall` looks at all of a counter's producers, and `circular_waits` at the whole kernel, including the tasks that have exited. That usually takes linear time, and at worst n√n. A hundred thousand circles, all tied to one supervisor, take about four seconds.
+**Adding stream loops.** Stages can be added in any order. If a plan's stream loops have m outputs in all, adding them usually takes about m log m steps, and at worst m√m log m. That leaves out scripts that are refused, each of which may take as long as going over the whole plan. Five stages of 250 workers that each send to all of the next are added in about a tenth of a second, in any order, and so are 20,000 stages with bypasses. A chain of a million stream loops takes under a second in order or in reverse, and about seven if both its loops and its counters are shuffled.
 
-To see whether a stream would feed itself, a plan keeps its counters in an order where each comes before all that it feeds. A stream loop that fits that order needs no search. For any other, `add_task` only searches the counters that lie between its input and its outputs, and mends the order. So stages needn't be sorted first. If a plan's stream loops have m outputs in all, adding them usually takes about m log m steps, and at worst m√m log m. That leaves out scripts that are refused. Their searches aren't kept, so each may take as long as going over the whole plan.
+**Diagnosing a stall.** `diagnosis` starts afresh at each call, so ask it when work has stalled, and not after every step. `stall` looks at all of a counter's producers, and `circular_waits` at the whole kernel, including the tasks that have exited. That usually takes linear time, and at worst n√n. A hundred thousand circles, all tied to one supervisor, take about four seconds.
 
-In test/adding.stet, five stages of 250 workers that each send to all of the next, 20,000 stages with bypasses or with a monitored log, and 300 layers of 30 stages are each added in about a tenth of a second or less, in order, in reverse or shuffled. A chain of a million stream loops takes under a second in order or in reverse, and about seven if both its loops and its counters are shuffled.
-
-In test/scale.stet, eight stages pass on a million items in about half a second, or 30 ns a step. A million tasks take about a second to build and run, whether they queue for one lock, fail in a chain or wait in one great circle, and so do a million that share a stream, pass one along or each fail in a block.
+To time large plans on your own machine, build test/scale.stet or test/adding.stet with `stet build` and run it.
 
 ## What's proved
 The proofs are about the `Kernel`, and hold whatever calls were made on it before. Of a `Plan`, it's only proved that a refused script changes nothing.
@@ -168,19 +188,16 @@ A wait is *ruled out* if closed counters make it impossible to meet. These are p
 
 The other calls are only proved for when they return. They may panic at an id that's out of range, or past 2^32 tasks, counters or queued thresholds. No call can tell that an id which is in range came from another kernel.
 
-Running a `Plan`, choosing which scripts to refuse and finding circular waits aren't proved. These are only tested, by examples and by comparing random runs with plain versions:
-- The order in which an advance lists the tasks that it woke. It's proved only of the queue underneath, which gives up its lowest count first, and among equal counts the earliest to arrive.
-- The order of `awaited`, and which reason a refusal gives.
-- A schedule follows its scripts, with the right producers, goals and tickets.
-- A goal only ever uses a ticket that its own task took.
-- After a failed wait, a task runs nothing but cleanups, and exits.
-- A task that has exited ran a block's cleanup exactly once for each time that it entered the block.
-- Each item of a stream is in exactly one batch of a task that reads alone, or of the tasks that share it.
-- A broken stream never passes for one that ended cleanly.
-- A script is refused for its tickets, releases, streams and blocks just when this page says, and every run ends.
-- A run without a schedule has the same report in every other way.
-- Each task that fails or is stuck gets the right explanation, which shows each producer that broke its stream as failed.
-- The circular waits are the same as those found by trying every set of tasks, and each cycle is made of real waits, with their counts.
-- The words of a schedule and of an explanation, and the task and the counter that an error names. These have only examples, apart from how producers and needed counts are shown.
-- An advance doesn't search the waiters that it leaves alone, even when there are a million.
-- The rest of what's said above about speed and memory.
+## What's only tested
+Running a `Plan`, choosing which scripts to refuse and finding circular waits aren't proved. The following are tested by examples, and most also by comparing random runs with slow, plain versions.
+
+- **The kernel's orders and refusals.** Tests check the order of `awaited`, which reason a refused call gives, and the order in which an advance lists the tasks that it woke. That last order is proved only of the queue underneath, which gives up its lowest count first, and among equal counts the earliest to arrive.
+- **Runs.** A schedule follows its scripts, with the right producers, goals and tickets, and a goal only ever uses a ticket that its own task took. Every run ends. A run without a schedule has the same report in every other way.
+- **Streams.** Each item of a stream is in exactly one batch of a task that reads alone, or of the tasks that share it. A broken stream never passes for one that ended cleanly.
+- **Blocks.** After a failed wait, a task runs nothing but cleanups, and exits. A task that has exited ran a block's cleanup exactly once for each time that it entered the block.
+- **Refused scripts.** A script is refused just when this page says. Which reason it gets, and the counter or the sequencer that the error names, have only examples.
+- **Explanations.** Each task that fails or is stuck gets the right explanation, which shows each producer that broke its stream as failed. The circular waits are the same as those found by trying every set of tasks, and each cycle is made of real waits, with their counts.
+- **Words.** The words of a schedule, an explanation and an error, and the task and the counter that an `Overflow` names, have only examples, apart from how producers and needed counts are shown.
+- **Speed and memory.** An advance doesn't search the waiters that it leaves alone, even when there are a million. Tests also check how work and memory grow, but the worst cases above come from the algorithms' analysis.
+
+To check all of this, run `stet prove --thorough` and then `stet test --thorough --scripts` in this package's folder.
